@@ -1,0 +1,53 @@
+// Finds how far a timer can go in one leap.
+//
+// A binade is the floats of one sign from a power of two up to the next. They're evenly spaced, so
+// adding the increment to any of them leaves the same remainder to be rounded, and moves it the
+// same distance. The exception is a tie, which goes to the even neighbor. It moves an odd float an
+// odd number of places, and from then on the timer is even and moves an even number. So once two
+// steps in a row are equal, all the steps that land inside the binade are.
+//
+// Evenly spaced floats of any width have evenly spaced F64 bit patterns, so a leap is one integer
+// multiplication on those.
+
+import ./widths { Width }
+
+const fraction_bits = 52
+const binade_size = 1 << fraction_bits
+
+// The values that a timer holds on `steps + 1` frames in a row. Each step adds `stride` to the
+// value's position. A value that starts no steady run is a stretch by itself, with no steps.
+pub type Stretch { pub readonly first: F64, stride: Int = 0, pub readonly steps: Int = 0 }
+
+// Returns the stretch that starts at `first`. Both numbers have to be floats of the given width.
+pub fn Stretch.new(first: F64, increment: F64, width: Width) -> Stretch {
+  second = widths.add(width, first, increment)
+  third = widths.add(width, second, increment)
+  stride = position(second) - position(first)
+  is_steady = share_binade(first, third) and position(third) - position(second) == stride
+  if stride == 0 or not is_steady { return Stretch { first } }
+
+  Stretch { first, stride, steps: steps_inside_binade(position(first) % binade_size, stride) }
+}
+
+pub fn Stretch.value_after(self, steps: Int) -> F64 {
+  require 0 <= steps <= @steps
+
+  F64.from_bits(u64(position(@first) + steps * @stride)).copysign(@first)
+}
+
+pub fn Stretch.last(self) -> F64 { @value_after(@steps) }
+
+// Counts the steps from `offset` that land strictly between the binade's powers of two. A step to
+// either edge is left to a real addition, since the floats are twice as close below the lower one,
+// and the upper one may be an overflow.
+fn steps_inside_binade(offset: Int, stride: Int) -> Int {
+  require 0 <= offset < binade_size
+  require stride != 0 and 0 < offset + stride < binade_size
+
+  if stride > 0 { (binade_size - 1 - offset) / stride } else { (offset - 1) / -stride }
+}
+
+// How many F64s it is from zero to this one.
+fn position(value: F64) -> Int { Int(value.bits() & 0x7fff_ffff_ffff_ffff) }
+
+fn share_binade(a: F64, b: F64) -> Bool { a.bits() >> fraction_bits == b.bits() >> fraction_bits }
