@@ -1,0 +1,106 @@
+import random
+import ./plain { Loop, awkward_loops }
+
+const sixtieth = 1.0 / 60.0
+const month = 30 * 24 * 60 * 60 * 60
+const smallest = F64.from_bits(1)
+const infinity = F64.infinity()
+
+fn timer_for(game: Loop) -> Timer { Timer.new(game.start, game.increment, game.width) }
+
+fn expect_to_match(game: Loop, frames: Int) {
+  timer = timer_for(game)
+  for frame, value in game.values(frames) {
+    expect timer.value_after(frame).bits() == value.bits()
+    expect (frame >= timer.freeze.frame) == (game.next(value).bits() == value.bits())
+  }
+}
+
+test "the values and the freeze match the loop" (seed: u64) {
+  for game in awkward_loops(seed) { expect_to_match(game, 300) }
+}
+
+// No loop could get this far, so this tries the step of an induction instead.
+test "a frame in the far future is one addition after the frame before it" (seed: u64) {
+  var rng = random.new(seed)
+  for game in awkward_loops(seed) {
+    timer = timer_for(game)
+    for leg in timer.legs {
+      steps = leg.stretch.steps
+      for offset in [0, rng.below(steps + 1), max(steps - 1, 0), steps] {
+        value = timer.value_after(leg.frame + offset)
+        next = timer.value_after(leg.frame + offset + 1)
+        expect next.bits() == game.next(value).bits() and next.bits() != value.bits()
+      }
+    }
+
+    expect game.next(timer.freeze.value).bits() == timer.freeze.value.bits()
+  }
+}
+
+// A timer passes at most 56 binades on each side of zero.
+test "a timer's whole life takes few leaps" (seed: u64) {
+  for game in awkward_loops(seed) { expect timer_for(game).legs.size <= 2 * 56 * 2 }
+}
+
+test "any two F64s are either followed or refused" (start: F64, increment: F64) {
+  game = Loop { start, increment, width: :f64 }
+  if start.is_finite() and increment.is_finite() {
+    expect_to_match(game, 100)
+  } else {
+    expect timer_for(game) fails _
+  }
+}
+
+test "a 16-bit timer matches the loop for its whole life, with ties and through zero" {
+  sign = each(1.0, -1.0)
+  start = each(0.0, -2047.0, -2046.0, 1025.0)
+  increment = each(0.5, 1.0, 1.375, 1.5, 2.5, 100.0)
+  game = Loop { start: sign * start, increment: sign * increment, width: :f16 }
+  expect_to_match(game, timer_for(game).freeze.frame + 2)
+}
+
+test "a 32-bit timer that adds a sixtieth freezes long before a month is up" {
+  timer = Timer.new(0.0, sixtieth, :f32)
+  expect timer.freeze == Freeze { frame: 24_986_955, value: 524_288.0 }
+  expect timer.value_after(each(month, Int.max_value())) == 524_288.0
+}
+
+test "counting by ones stops where the whole numbers do" {
+  expect Timer.new(0.0, 1.0, :f16).freeze.frame == 1 << 11
+  expect Timer.new(0.0, 1.0, :f32).freeze.frame == 1 << 24
+  expect Timer.new(0.0, 1.0, :f64).freeze.frame == 1 << 53
+  expect Timer.new(F64(1 << 53), -1.0, :f64).freeze.frame == 1 << 54
+  expect Timer.new(0.0, smallest, :f64).freeze.frame == 1 << 53
+}
+
+test "zero has the sign that the loop gives it" {
+  start = each(0.0, -0.0, 8.0, -8.0)
+  increment = each(0.0, -0.0, 1.0, -1.0)
+  expect_to_match(Loop { start, increment, width: each(Width.all) }, 10)
+}
+
+test "subnormals count through zero" {
+  sign = each(1.0, -1.0)
+  increment = sign * each(1.0, 3.0, 7.0) * smallest
+  expect_to_match(Loop { start: -sign * 30.0 * smallest, increment, width: :f64 }, 60)
+}
+
+test "a timer that overflows freezes at infinity" {
+  expect Timer.new(0.0, 32.0, :f16).freeze == Freeze { frame: 2048, value: infinity }
+  expect Timer.new(0.0, -1e38, :f32).freeze == Freeze { frame: 4, value: -infinity }
+  expect Timer.new(0.0, F64.max_value(), :f64).freeze == Freeze { frame: 2, value: infinity }
+}
+
+test "the inputs are rounded to the width" {
+  timer = Timer.new(0.1, 0.7, :f32)
+  expect timer.value_after(0) == F64(F32(0.1))
+  expect timer.value_after(1) == F64(F32(0.1) + F32(0.7))
+  expect Timer.new(2048.0, 1.0001, :f16).freeze.frame == 0
+}
+
+test "an input that isn't finite at the width is refused" {
+  bad = each(F64.nan(), infinity, -infinity, 65_520.0)
+  expect Timer.new(bad, 1.0, :f16) fails :start_not_finite
+  expect Timer.new(1.0, bad, :f16) fails :increment_not_finite
+}

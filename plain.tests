@@ -1,0 +1,82 @@
+// The frame-by-frame loop that the package has to match, and timers to try it on. Nothing here
+// calls the package's code.
+
+import random { Rng }
+import ./widths { Width }
+
+// The start and the increment are floats of the width.
+pub data Loop { start: F64, increment: F64, width: Width }
+
+pub fn Loop.next(self, value: F64) -> F64 {
+  match @width {
+    :f16 => F64(F32.from_half_bits((F32(value) + F32(@increment)).half_bits()))
+    :f32 => F64(F32(value) + F32(@increment))
+    :f64 => value + @increment
+  }
+}
+
+// Returns the value on each frame from 0 to `frames`.
+pub fn Loop.values(self, frames: Int) -> List<F64> {
+  var values: List<F64> = [@start]
+  for frame in 0..frames { values.push(@next(values[frame])) }
+  values
+}
+
+type Layout { fraction_bits: Int, max_exponent: Int }
+
+table layout(width: Width) -> Layout {
+  :f16 => Layout { fraction_bits: 10, max_exponent: 30 }
+  :f32 => Layout { fraction_bits: 23, max_exponent: 254 }
+  :f64 => Layout { fraction_bits: 52, max_exponent: 2046 }
+}
+
+// Returns loops of every width. Two floats picked evenly are nearly always too far apart to be
+// interesting, so these lean toward ties, powers of two, zero, subnormals and overflow.
+pub fn awkward_loops(seed: u64) -> List<Loop> {
+  var rng = random.new(seed), loops = List<Loop>()
+  for width in Width.all {
+    for _ in 0..8 { loops.push(awkward_loop(edit rng, width)) }
+  }
+
+  loops
+}
+
+fn awkward_loop(edit rng: Rng, width: Width) -> Loop {
+  Layout { fraction_bits, max_exponent } = layout(width)
+  exponent = match rng.below(6) {
+    0 => rng.below(3)
+    1 => max_exponent - rng.below(2)
+    else => rng.below(max_exponent + 1)
+  }
+
+  // The increment is about 2^gap times smaller than the start.
+  gap = match rng.below(3) {
+    0 => rng.below(10) - 2
+    1 => fraction_bits + 2 - rng.below(7)
+    else => rng.below(2 * fraction_bits) - fraction_bits
+  }
+
+  start = awkward_float(edit rng, width, exponent)
+  increment = awkward_float(edit rng, width, (exponent - gap).clamp(0, max_exponent))
+  Loop { start, increment, width }
+}
+
+fn awkward_float(edit rng: Rng, width: Width, exponent: Int) -> F64 {
+  size = 1 << layout(width).fraction_bits
+  fraction = match rng.below(5) {
+    0 => rng.below(100)
+    1 => size - 1 - rng.below(100)
+    2 => rng.below(8) * (size / 8)
+    3 => rng.below(size).round_down(1 << rng.below(layout(width).fraction_bits))
+    else => rng.below(size)
+  }
+
+  bits = exponent * size + fraction
+  magnitude = match width {
+    :f16 => F64(F32.from_half_bits(u16(bits)))
+    :f32 => F64(F32.from_bits(u32(bits)))
+    :f64 => F64.from_bits(u64(bits))
+  }
+
+  if rng.chance(0.5) { -magnitude } else { magnitude }
+}
