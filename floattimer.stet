@@ -6,27 +6,33 @@
 pub module
 
 import ./stretches { Stretch }
+import ./thresholds
 import ./widths
 
 pub type Width = widths.Width
+pub type Threshold = thresholds.Threshold
 
 // A number of frames, or the frame that ends them. Frame 0 is the start, before any addition.
 pub type Frames = Int where it >= 0
 
 // Names the input that was refused.
-pub type InputError = start_not_finite | increment_not_finite
+pub type InputError = start_not_finite | increment_not_finite | threshold_is_nan
 
 InputError is Shown {
   fn text(self) -> Text {
     match self {
       :start_not_finite => "the start isn't a finite number at the timer's width"
       :increment_not_finite => "the increment isn't a finite number at the timer's width"
+      :threshold_is_nan => "the threshold isn't a number"
     }
   }
 }
 
 // The first frame on which a timer holds its final value. After an overflow, that's an infinity.
 pub data Freeze { frame: Frames, value: F64 }
+
+// The first frame that meets a threshold, or the reason that none does.
+pub type Crossing = at(Frames) | freezes_short | moves_away
 
 // A stretch, and the frame on which the timer holds its first value.
 type Leg { frame: Frames, stretch: Stretch }
@@ -65,4 +71,42 @@ pub fn Timer.value_after(self, frames: Frames) -> F64 {
 
   leg = @legs[@legs.partition_point(candidate => candidate.frame <= frames) - 1]
   leg.stretch.value_after(frames - leg.frame)
+}
+
+// Finds the first frame whose value meets the threshold. That's frame 0 if the start does.
+pub fn Timer.crossing(self, threshold: Threshold) -> Crossing fails InputError {
+  claim fails == threshold.limit().is_nan()
+
+  // A threshold is called unreachable exactly when neither end of the timer's life meets it.
+  claim if succeeds {
+    (result is :at(_))
+      == (threshold.is_met_by(@value_after(0)) or threshold.is_met_by(@freeze.value))
+  }
+
+  if threshold.limit().is_nan() { fail :threshold_is_nan }
+
+  start = @value_after(0)
+  if threshold.is_met_by(start) { return :at(0) }
+  if not threshold.is_met_by(@freeze.value) {
+    return if thresholds.moves_away(threshold, start, @freeze.value) {
+      :moves_away
+    } else {
+      :freezes_short
+    }
+  }
+
+  // A timer never turns back, so the legs that start short of the threshold all come first.
+  started_short = @legs.partition_point(leg => not threshold.is_met_by(leg.stretch.first))
+  Leg { frame, stretch } = @legs[started_short - 1]
+  :at(frame + steps_to_meet(stretch, threshold))
+}
+
+// Counts the steps to a threshold that's met either in a stretch or on the frame after its last.
+fn steps_to_meet(stretch: Stretch, threshold: Threshold) -> Int {
+  require not threshold.is_met_by(stretch.first)
+
+  if not threshold.is_met_by(stretch.last()) { return stretch.steps + 1 }
+
+  steps = stretch.steps_up_to(threshold.limit())
+  if threshold.is_met_by(stretch.value_after(steps)) { steps } else { steps + 1 }
 }

@@ -104,3 +104,100 @@ test "an input that isn't finite at the width is refused" {
   expect Timer.new(bad, 1.0, :f16) fails :start_not_finite
   expect Timer.new(1.0, bad, :f16) fails :increment_not_finite
 }
+
+// Returns every kind of threshold, at a value and at the F64s on each side of it.
+fn thresholds_near(value: F64) -> List<Threshold> {
+  var near = List<Threshold>()
+  for limit in [value.nextafter(-infinity), value, value.nextafter(infinity)] {
+    near.extend([Threshold.at_least(limit), :above(limit), :at_most(limit), :below(limit)])
+  }
+
+  near
+}
+
+// The tests' own reading of a threshold, so that a slip in `is_met_by` doesn't fool them too.
+fn falls_short(value: F64, threshold: Threshold) -> Bool {
+  match threshold {
+    :at_least(limit) => value < limit
+    :above(limit) => value <= limit
+    :at_most(limit) => value > limit
+    :below(limit) => value >= limit
+  }
+}
+
+test "a crossing is where the loop first meets the threshold" (seed: u64, sampled: u8) {
+  for game in awkward_loops(seed) {
+    timer = timer_for(game)
+    values = game.values(300)
+    for threshold in thresholds_near(values[sampled]) + thresholds_near(0.0) {
+      crossing = timer.crossing(threshold)
+      if values.find_where(value => not falls_short(value, threshold)) is some(frame) {
+        expect crossing == :at(frame)
+      } else if crossing is :at(frame) {
+        expect frame >= values.size
+      }
+    }
+  }
+}
+
+test "a distant threshold is crossed on time, or is truly out of reach" (seed: u64) {
+  var rng = random.new(seed)
+  for game in awkward_loops(seed) {
+    timer = timer_for(game)
+    end = timer.freeze.value
+    second = game.next(game.start)
+    limits = [game.start, timer.value_after(rng.below(timer.freeze.frame + 1)), end, -end, infinity]
+    for threshold in limits.flat_map(thresholds_near) {
+      needs_to_rise = threshold is :at_least(_) | :above(_)
+      heads_away = if needs_to_rise { second < game.start } else { second > game.start }
+      match timer.crossing(threshold) {
+        :at(frame) => {
+          expect not falls_short(timer.value_after(frame), threshold)
+          expect frame == 0 or falls_short(timer.value_after(frame - 1), threshold)
+          expect frame == 0 or falls_short(game.start, threshold)
+        }
+        :freezes_short => expect not heads_away and falls_short(end, threshold)
+        :moves_away => expect heads_away and falls_short(game.start, threshold)
+      }
+    }
+  }
+}
+
+test "a 32-bit timer is late for an hour and a day, and never gets to a week" {
+  timer = Timer.new(0.0, sixtieth, :f32)
+  expect timer.crossing(:at_least(3600.0)) == :at(216_169)
+  expect timer.crossing(:at_least(86_400.0)) == :at(5_350_732)
+  expect timer.crossing(:at_least(524_288.0)) == :at(timer.freeze.frame)
+  expect timer.crossing(:above(524_288.0)) == :freezes_short
+  expect timer.crossing(:at_least(604_800.0)) == :freezes_short
+  expect timer.crossing(:at_most(0.0)) == :at(0)
+  expect timer.crossing(:below(0.0)) == :moves_away
+}
+
+test "a countdown reaches either zero one frame before it's below it" {
+  timer = Timer.new(100.0, -0.25, each(Width.all))
+  zero = each(0.0, -0.0)
+  expect timer.crossing(:at_most(zero)) == :at(400)
+  expect timer.crossing(:below(zero)) == :at(401)
+}
+
+test "a limit isn't rounded to the timer's width" {
+  timer = Timer.new(0.0, 0.7, :f32)
+  expect timer.crossing(:at_least(0.7)) == :at(2)
+  expect timer.crossing(:at_least(Width.f32.round(0.7))) == :at(1)
+}
+
+test "a timer that never moves freezes short on both sides" {
+  timer = Timer.new(1e9, each(1.0, 0.0, -1.0), :f32)
+  expect timer.crossing(each(Threshold.above(1e9), :below(1e9))) == :freezes_short
+}
+
+test "only an overflow meets an infinite threshold" {
+  expect Timer.new(0.0, 32.0, :f16).crossing(:at_least(infinity)) == :at(2048)
+  expect Timer.new(0.0, 32.0, :f16).crossing(:above(infinity)) == :freezes_short
+  expect Timer.new(0.0, 1.0, :f16).crossing(:at_least(infinity)) == :freezes_short
+}
+
+test "a NaN threshold is refused" {
+  expect Timer.new(0.0, 1.0, :f32).crossing(:below(F64.nan())) fails :threshold_is_nan
+}

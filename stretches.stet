@@ -37,6 +37,13 @@ pub fn Stretch.value_after(self, steps: Int) -> F64 {
 
 pub fn Stretch.last(self) -> F64 { @value_after(@steps) }
 
+// Counts the steps that can be taken without passing `limit`, which has to be within the stretch.
+pub fn Stretch.steps_up_to(self, limit: F64) -> Int {
+  require min(@first, @last()) <= limit <= max(@first, @last()) and @steps > 0
+
+  (position(limit) - position(@first)) / @stride
+}
+
 // Counts the steps from `offset` that land strictly between the binade's powers of two. A step to
 // either edge is left to a real addition, since the floats are twice as close below the lower one,
 // and the upper one may be an overflow.
