@@ -5,6 +5,7 @@
 
 pub module
 
+import ./exact
 import ./stretches { Stretch }
 import ./thresholds
 import ./widths
@@ -38,7 +39,12 @@ pub type Crossing = at(Frames) | freezes_short | moves_away
 type Leg { frame: Frames, stretch: Stretch }
 
 // A timer's whole future. The legs cover every frame before the freeze, in order.
-pub type Timer { legs: List<Leg>, pub readonly freeze: Freeze }
+pub type Timer {
+  given_start: F64,
+  given_increment: F64,
+  legs: List<Leg>,
+  pub readonly freeze: Freeze,
+}
 
 // Follows a timer until it freezes, which takes a few leaps for each power of two that it passes.
 // The start and the increment are first rounded to the width, as storing them in the game would.
@@ -61,7 +67,7 @@ pub fn Timer.new(start: F64, increment: F64, width: Width) -> Timer fails InputE
     value = next
   }
 
-  Timer { legs, freeze: Freeze { frame, value } }
+  Timer { given_start: start, given_increment: increment, legs, freeze: Freeze { frame, value } }
 }
 
 // Returns what the timer holds after this many additions. Converting it to the timer's own width,
@@ -71,6 +77,21 @@ pub fn Timer.value_after(self, frames: Frames) -> F64 {
 
   leg = @legs[@legs.partition_point(candidate => candidate.frame <= frames) - 1]
   leg.stretch.value_after(frames - leg.frame)
+}
+
+// Returns the timer's value minus the exact `start + frames * increment`, rounded once to an F64.
+//
+// That's the start and the increment as they were given, so the drift includes what was lost in
+// storing them. To count only the additions, give `Timer.new` numbers from `width.round`.
+pub fn Timer.drift_after(self, frames: Frames) -> F64 {
+  value = @value_after(frames)
+  if not value.is_finite() { return value }
+
+  exact.sum([
+    exact.times(1, value),
+    exact.times(1, -@given_start),
+    exact.times(frames, -@given_increment),
+  ])
 }
 
 // Finds the first frame whose value meets the threshold. That's frame 0 if the start does.

@@ -201,3 +201,37 @@ test "only an overflow meets an infinite threshold" {
 test "a NaN threshold is refused" {
   expect Timer.new(0.0, 1.0, :f32).crossing(:below(F64.nan())) fails :threshold_is_nan
 }
+
+// These were worked out with Python's exact fractions, from the values of a plain loop.
+test "the drift is the true error, rounded once" {
+  expect Timer.new(0.0, sixtieth, :f32).drift_after(216_000) == -2.7932128906249503
+  expect Timer.new(0.0, sixtieth, :f32).drift_after(month) == -2067712.0
+  expect Timer.new(0.0, sixtieth, :f64).drift_after(month) == -0.004141246398329912
+  expect Timer.new(0.0, 0.1, :f64).drift_after(10) == -1.6653345369377348e-16
+  expect Timer.new(99.9, -0.1, :f64).drift_after(5000) == -2.103273111231374e-11
+  expect Timer.new(1e-300, 1.0, :f64).drift_after(1000) == -1e-300
+  expect Timer.new(0.3, 0.7, :f16).drift_after(Int.max_value()) == -6.456360425798341e18
+}
+
+// From a start of zero, one fused multiply-add gives the drift with a single rounding too.
+test "the drift from zero agrees with a fused multiply-add" (seed: u64) {
+  var rng = random.new(seed)
+  for game in awkward_loops(seed) {
+    timer = Timer.new(0.0, game.increment, game.width)
+    frames = rng.below(1 << rng.below(54))
+    expect timer.drift_after(frames)
+      == F64(-frames).mul_add(game.increment, timer.value_after(frames))
+  }
+}
+
+test "the drift includes the rounding of the inputs, unless they're rounded first" {
+  stored = Width.f32.round(0.1)
+  expect Timer.new(0.1, 1.0, :f32).drift_after(0) == stored - 0.1
+  expect Timer.new(0.0, 0.1, :f32).drift_after(1) == stored - 0.1
+  expect Timer.new(0.0, stored, :f32).drift_after(1) == 0.0
+}
+
+test "a timer that has overflowed has an infinite drift" {
+  expect Timer.new(0.0, -32.0, :f16).drift_after(2047) == 0.0
+  expect Timer.new(0.0, -32.0, :f16).drift_after(2048) == -infinity
+}

@@ -1,0 +1,60 @@
+// Adds up multiples of floats with a single rounding. Drift is a small difference between large
+// numbers, so F64 arithmetic could make an error as large as the one that it's measuring.
+
+import big { Integer }
+
+const fraction_bits = 52
+const min_exponent = -1074
+
+// Three numbers of this many bits add up to one that fits an i128.
+const narrow_bits = 125
+
+// The number `digits * 2^exponent`, whose digits take up at most `bits` bits.
+pub type Term { digits: i128, bits: Int, exponent: Int }
+
+// Returns `count * value`, with no rounding.
+pub fn times(count: Int, value: F64) -> Term {
+  require count >= 0 and value.is_finite()
+
+  // A subnormal has the same scale as the smallest normal floats, but no leading 1.
+  magnitude = Int(value.abs().bits())
+  scale = max((magnitude >> fraction_bits) - 1, 0)
+  significand = magnitude - (scale << fraction_bits)
+  Term {
+    digits: i128(count) * if value < 0.0 { -significand } else { significand },
+    bits: count.bit_width() + significand.bit_width(),
+    exponent: min_exponent + scale,
+  }
+}
+
+// Returns the F64 that's nearest to the sum, or an infinity if the sum is too large for one.
+pub fn sum(terms: [Term; 3]) -> F64 { narrow_sum(terms) else wide_sum(terms) }
+
+// Adds without allocating, or returns none if the terms don't line up within an i128.
+fn narrow_sum(terms: [Term; 3]) -> F64? {
+  var lowest = Int.max_value()
+  for term in terms {
+    if term.digits != 0 { lowest = min(lowest, term.exponent) }
+  }
+
+  var total = i128(0)
+  for term in terms {
+    if term.digits == 0 { continue }
+    shift = term.exponent - lowest
+    if term.bits + shift > narrow_bits { return none }
+    total += term.digits << shift
+  }
+
+  // Scaling can't round again, since the sum is a whole number of the smallest subnormals.
+  F64(total).ldexp(lowest)
+}
+
+fn wide_sum(terms: [Term; 3]) -> F64 {
+  var total = Integer.from_int(0)
+  for term in terms {
+    total = total.add(Integer.from_i128(term.digits).shl(term.exponent - min_exponent))
+  }
+
+  overflow = if total.negative { -F64.infinity() } else { F64.infinity() }
+  total.divide_to_float(Integer.from_int(1).shl(-min_exponent)) else overflow
+}
