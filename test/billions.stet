@@ -1,0 +1,39 @@
+// Runs real loops at full size, and compares the package with them.
+import floattimer { Timer }
+
+const sixtieth = 1.0 / 60.0
+const month = 30 * 24 * 60 * 60 * 60
+
+// Every `interval` frames, compares the loop's value, and the frame on which it first held it.
+fn compare(timer: Timer, start: F64, frames: Int, interval: Int, next: fn(F64) -> F64) {
+  is_rising = next(start) > start
+  var value = start
+  for frame in interval..=frames by interval {
+    for _ in 0..interval { value = next(value) }
+    if timer.value_after(frame).bits() != value.bits() {
+      panic("the value on frame {frame} should be {value}")
+    }
+
+    crossing = timer.crossing(if is_rising { :at_least(value) } else { :at_most(value) })
+    if crossing != :at(min(frame, timer.freeze.frame)) { panic("the crossing of {value} is wrong") }
+  }
+
+  Console.print("{start} became {value} in {frames.with_commas()} frames")
+}
+
+fn compare_f32(start: F32, increment: F32, frames: Int, interval: Int) {
+  timer = Timer.new(start, increment, :f32)
+  compare(timer, start, frames, interval, value => F64(F32(value) + increment))
+}
+
+fn compare_f64(start: F64, increment: F64, frames: Int, interval: Int) {
+  compare(Timer.new(start, increment, :f64), start, frames, interval, value => value + increment)
+}
+
+fn main() {
+  compare_f32(0.0, F32(sixtieth), month, interval: 1)
+  compare_f32(500_000.0, F32(-sixtieth), 50_000_000, interval: 1)
+  compare_f32(-16_777_215.0, 1.5, 40_000_000, interval: 1)
+  compare_f64(0.0, sixtieth, month, interval: 1)
+  compare_f64(40_000_000.0, -sixtieth, 5_000_000_000, interval: 1000)
+}
