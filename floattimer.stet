@@ -73,6 +73,8 @@ pub fn Timer.new(start: F64, increment: F64, width: Width) -> Timer fails InputE
 // Returns what the timer holds after this many additions. Converting it to the timer's own width,
 // as in `F32(value)`, loses nothing.
 pub fn Timer.value_after(self, frames: Frames) -> F64 {
+  claim never allocates
+
   if frames >= @freeze.frame { return @freeze.value }
 
   leg = @legs[@legs.partition_point(candidate => candidate.frame <= frames) - 1]
@@ -103,6 +105,23 @@ pub fn Timer.crossing(self, threshold: Threshold) -> Crossing fails InputError {
     (result is :at(_))
       == (threshold.is_met_by(@value_after(0)) or threshold.is_met_by(@freeze.value))
   }
+
+  // It's said to move away only if it ends farther from the limit than it began.
+  claim if succeeds and result is :moves_away {
+    @freeze.value < @value_after(0) <= threshold.limit()
+      or @freeze.value > @value_after(0) >= threshold.limit()
+  }
+
+  // It's said to freeze short only if it ends between its start and the limit.
+  claim if succeeds
+      and result is :freezes_short
+      and not @value_after(0).is_nan()
+      and not @freeze.value.is_nan() {
+    @value_after(0) <= @freeze.value <= threshold.limit()
+      or @value_after(0) >= @freeze.value >= threshold.limit()
+  }
+
+  claim never allocates
 
   if threshold.limit().is_nan() { fail :threshold_is_nan }
 

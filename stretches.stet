@@ -51,6 +51,9 @@ fn steps_inside_binade(offset: Int, stride: Int) -> Int {
   require 0 <= offset < binade_size
   require stride != 0 and 0 < offset + stride < binade_size
 
+  claim result >= 1 and 0 < offset + result * stride < binade_size
+  claim not (0 < offset + (result + 1) * stride < binade_size)
+
   if stride > 0 { (binade_size - 1 - offset) / stride } else { (offset - 1) / -stride }
 }
 
