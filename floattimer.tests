@@ -235,3 +235,9 @@ test "a timer that has overflowed has an infinite drift" {
   expect Timer.new(0.0, -32.0, :f16).drift_after(2047) == 0.0
   expect Timer.new(0.0, -32.0, :f16).drift_after(2048) == -infinity
 }
+
+test "a refusal's message names the input" {
+  expect "{InputError.start_not_finite}".starts_with("the start ")
+  expect "{InputError.increment_not_finite}".starts_with("the increment ")
+  expect "{InputError.threshold_is_nan}".starts_with("the threshold ")
+}
