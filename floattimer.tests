@@ -1,4 +1,5 @@
 import random
+import ./leaping { PlainTimer }
 import ./plain { Loop, awkward_loops }
 
 const sixtieth = 1.0 / 60.0
@@ -240,4 +241,42 @@ test "a refusal's message names the input" {
   expect "{InputError.start_not_finite}".starts_with("the start ")
   expect "{InputError.increment_not_finite}".starts_with("the increment ")
   expect "{InputError.threshold_is_nan}".starts_with("the threshold ")
+}
+
+// Compares every answer on the frames around each end of each of the plain version's stretches,
+// which is where a leap can go wrong, and on one frame inside it.
+fn expect_plain_answers(start: F64, increment: F64, width: Width, edit rng: random.Rng) {
+  timer = Timer.new(start, increment, width)
+  plain = PlainTimer.new(start, increment, width)
+  expect timer.freeze.frame == plain.freeze.frame
+  expect timer.freeze.value.bits() == plain.freeze.value.bits()
+
+  var frames: List<Frames> = [0, plain.freeze.frame, Int(rng.next() >> (1 + rng.below(63)))]
+  for leg in plain.legs {
+    steps = leg.stretch.steps
+    frames.extend([0, 1, rng.below(steps + 1), steps].map(offset => leg.frame + offset))
+  }
+
+  for frame in frames {
+    value = plain.value_after(frame)
+    expect timer.value_after(frame).bits() == value.bits()
+    expect timer.drift_after(frame).bits() == plain.drift_after(frame).bits()
+    for threshold in thresholds_near(value) {
+      expect timer.crossing(threshold) == plain.crossing(threshold)
+    }
+  }
+}
+
+test "an awkward timer gives the plain version's answers" (seed: u64, chosen: u8) {
+  var rng = random.new(seed)
+  games = awkward_loops(seed)
+  game = games[chosen % games.size]
+  expect_plain_answers(game.start, game.increment, game.width, edit rng)
+}
+
+test "a game's clock gives the plain version's answers" (seed: u64, width: Width) {
+  var rng = random.new(seed)
+  start = [0.0, 1.0, 60.0, 7200.0][rng.below(4)] * rng.float()
+  increment = [1.0, -1.0][rng.below(2)] / F64(1 + rng.below(360))
+  expect_plain_answers(start, increment, width, edit rng)
 }

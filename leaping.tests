@@ -1,0 +1,79 @@
+// The plain version of a timer, which the package's fast one is compared with. It leaps from one
+// stretch to the next with real additions, keeps them all, and answers by binary search.
+
+import ./exact
+import ./floattimer { Crossing, Frames, Freeze, Threshold, Width }
+import ./stretches { Stretch }
+import ./thresholds
+import ./widths
+
+// A stretch, and the frame on which the timer holds its first value.
+pub data Leg { frame: Frames, stretch: Stretch }
+
+// The legs cover every frame before the freeze, in order.
+pub data PlainTimer { given_start: F64, given_increment: F64, legs: List<Leg>, freeze: Freeze }
+
+// Both numbers have to be finite at the width.
+pub fn PlainTimer.new(start: F64, increment: F64, width: Width) -> PlainTimer {
+  stored_increment = width.round(increment)
+  var legs = List<Leg>(), frame: Frames = 0, value = width.round(start)
+  loop {
+    stretch = Stretch.new(value, stored_increment, width)
+    next = widths.add(width, stretch.last(), stored_increment)
+    if next.bits() == value.bits() { break }
+
+    legs.push(Leg { frame, stretch })
+    frame += stretch.steps + 1
+    value = next
+  }
+
+  PlainTimer {
+    given_start: start,
+    given_increment: increment,
+    legs,
+    freeze: Freeze { frame, value },
+  }
+}
+
+pub fn PlainTimer.value_after(self, frames: Frames) -> F64 {
+  if frames >= @freeze.frame { return @freeze.value }
+
+  leg = @legs[@legs.partition_point(candidate => candidate.frame <= frames) - 1]
+  leg.stretch.value_after(frames - leg.frame)
+}
+
+pub fn PlainTimer.drift_after(self, frames: Frames) -> F64 {
+  value = @value_after(frames)
+  if not value.is_finite() { return value }
+
+  exact.sum([
+    exact.times(1, value),
+    exact.times(1, -@given_start),
+    exact.times(frames, -@given_increment),
+  ])
+}
+
+pub fn PlainTimer.crossing(self, threshold: Threshold) -> Crossing {
+  start = @value_after(0)
+  if threshold.is_met_by(start) { return :at(0) }
+  if not threshold.is_met_by(@freeze.value) {
+    return if thresholds.moves_away(threshold, start, @freeze.value) {
+      :moves_away
+    } else {
+      :freezes_short
+    }
+  }
+
+  // A timer never turns back, so the legs that start short of the threshold all come first.
+  started_short = @legs.partition_point(leg => not threshold.is_met_by(leg.stretch.first))
+  Leg { frame, stretch } = @legs[started_short - 1]
+  :at(frame + steps_to_meet(stretch, threshold))
+}
+
+// Counts the steps to a threshold that's met either in a stretch or on the frame after its last.
+fn steps_to_meet(stretch: Stretch, threshold: Threshold) -> Int {
+  if not threshold.is_met_by(stretch.last()) { return stretch.steps + 1 }
+
+  steps = stretch.steps_up_to(threshold.limit())
+  if threshold.is_met_by(stretch.value_after(steps)) { steps } else { steps + 1 }
+}
