@@ -2,12 +2,48 @@
 // numbers, so F64 arithmetic could make an error as large as the one that it's measuring.
 
 import big { Integer }
+import hint
 
 const fraction_bits = 52
 const min_exponent = -1074
 
 // Three numbers of this many bits add up to one that fits an i128.
 const narrow_bits = 125
+
+const bias_ratio = F64(1 << 50)
+
+// Returns `value - start - count * increment`, rounded once. An infinite value stays as it is.
+pub inline fn excess(value: F64, start: F64, count: Int, increment: F64) -> F64 {
+  split_excess(value, start, count, increment) else plain_excess(value, start, count, increment)
+}
+
+// Works the excess out in F64s, or returns none if the terms are too far apart in size for that.
+// The value has to be a whole number of the finer of the other two's last places, as a timer's is.
+//
+// Adding a term to a much larger bias rounds its low part off, and a subtraction recovers that part
+// exactly. The bias is small enough for the three low parts to add up within 53 bits of that finest
+// place, so only the last addition rounds.
+inline fn split_excess(value: F64, start: F64, count: Int, increment: F64) -> F64? {
+  finer = if start == 0.0 or increment.abs() < start.abs() { increment.abs() } else { start.abs() }
+  bias = finer * bias_ratio
+  fits = value.abs() + start.abs() + F64(count) * increment.abs() < bias / 4.0
+  if not (fits and bias < F64.max_value() / 2.0) { return none }
+
+  first = bias + value
+  second = first - start
+  third = F64(count).mul_add(-increment, second)
+  lost_from_value = value - (first - bias)
+  lost_from_start = (first - second) - start
+  lost_from_product = F64(count).mul_add(-increment, second - third)
+  (third - bias) + (lost_from_value + lost_from_start + lost_from_product)
+}
+
+fn plain_excess(value: F64, start: F64, count: Int, increment: F64) -> F64 {
+  hint.no_inline()
+
+  if not value.is_finite() { return value }
+  sum([times(1, value), times(1, -start), times(count, -increment)])
+}
 
 // The number `digits * 2^exponent`, whose digits take up at most `bits` bits.
 pub type Term { digits: i128, bits: Int, exponent: Int }

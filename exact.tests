@@ -37,3 +37,22 @@ fn random_term(edit rng: random.Rng, base: Int) -> Term {
   count = Int(rng.next() >> (1 + rng.below(63)))
   times(count, (rng.float() - 0.5).ldexp(base + rng.below(40)))
 }
+
+// The terms are up to 2^60 apart, so that some are just too far apart for F64s and some just
+// aren't.
+test "the excess in F64s agrees with the plain one" (seed: u64) {
+  var rng = random.new(seed)
+  for _ in 0..200 {
+    base = [-1074, -1030, 0, 960][rng.below(4)]
+    start = if rng.chance(0.2) { 0.0 } else { (rng.float() - 0.5).ldexp(base + rng.below(60)) }
+    increment = (rng.float() - 0.5).ldexp(base + rng.below(3) * rng.below(20))
+    count = rng.below(1 << rng.below(56))
+    value = start + F64([count, rng.below(count + 1)][rng.below(2)]) * increment
+    expect excess(value, start, count, increment).bits()
+      == plain_excess(value, start, count, increment).bits()
+  }
+}
+
+test "a game's clock needs only F64s" {
+  expect split_excess(524_288.0, each(0.0, 3.6), 155_520_000, 1.0 / 60.0) is not none
+}

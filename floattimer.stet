@@ -86,14 +86,7 @@ pub fn Timer.value_after(self, frames: Frames) -> F64 {
 // That's the start and the increment as they were given, so the drift includes what was lost in
 // storing them. To count only the additions, give `Timer.new` numbers from `width.round`.
 pub fn Timer.drift_after(self, frames: Frames) -> F64 {
-  value = @value_after(frames)
-  if not value.is_finite() { return value }
-
-  exact.sum([
-    exact.times(1, value),
-    exact.times(1, -@given_start),
-    exact.times(frames, -@given_increment),
-  ])
+  exact.excess(@value_after(frames), @given_start, frames, @given_increment)
 }
 
 // Finds the first frame whose value meets the threshold. That's frame 0 if the start does.
