@@ -5,9 +5,10 @@
 
 pub module
 
+import hint
+import ./course { Chart, Course }
 import ./exact
-import ./stretches { Stretch }
-import ./thresholds
+import ./thresholds { Bar }
 import ./widths
 
 pub type Width = widths.Width
@@ -35,78 +36,100 @@ pub data Freeze { frame: Frames, value: F64 }
 // The first frame that meets a threshold, or the reason that none does.
 pub type Crossing = at(Frames) | freezes_short | moves_away
 
-// A stretch, and the frame on which the timer holds its first value.
-type Leg { frame: Frames, stretch: Stretch }
-
-// A timer's whole future. The legs cover every frame before the freeze, in order.
+// A timer's whole future. `start` is the given one, rounded to the timer's width.
 pub type Timer {
+  pub readonly freeze: Freeze,
   given_start: F64,
   given_increment: F64,
-  legs: List<Leg>,
-  pub readonly freeze: Freeze,
+  start: F64,
+  course: Course,
 }
 
-// Follows a timer until it freezes, which takes a few leaps for each power of two that it passes.
+// Follows a timer until it freezes, which takes one leap for each power of two that it passes.
 // The start and the increment are first rounded to the width, as storing them in the game would.
 pub fn Timer.new(start: F64, increment: F64, width: Width) -> Timer fails InputError {
-  claim fails == not (width.round(start).is_finite() and width.round(increment).is_finite())
+  tested claim fails == not (width.round(start).is_finite() and width.round(increment).is_finite())
 
   stored_start = width.round(start)
   stored_increment = width.round(increment)
   if not stored_start.is_finite() { fail :start_not_finite }
   if not stored_increment.is_finite() { fail :increment_not_finite }
 
-  var legs = List<Leg>(), frame: Frames = 0, value = stored_start
-  loop {
-    stretch = Stretch.new(value, stored_increment, width)
-    next = widths.add(width, stretch.last(), stored_increment)
-    if next.bits() == value.bits() { break }
-
-    legs.push(Leg { frame, stretch })
-    frame += stretch.steps + 1
-    value = next
+  second = widths.add(width, stored_start, stored_increment)
+  chart = if second.bits() == stored_start.bits() {
+    Chart { course: Course.empty(width), frame: 0, value: second }
+  } else {
+    course.chart(second, stored_increment, width)
   }
 
-  Timer { given_start: start, given_increment: increment, legs, freeze: Freeze { frame, value } }
+  Timer {
+    freeze: Freeze { frame: chart.frame, value: chart.value },
+    given_start: start,
+    given_increment: increment,
+    start: stored_start,
+    course: take chart.course,
+  }
 }
 
 // Returns what the timer holds after this many additions. Converting it to the timer's own width,
 // as in `F32(value)`, loses nothing.
-pub fn Timer.value_after(self, frames: Frames) -> F64 {
+pub inline fn Timer.value_after(self, frames: Frames) -> F64 {
   claim never allocates
 
+  if frames == 0 { return @start }
   if frames >= @freeze.frame { return @freeze.value }
 
-  leg = @legs[@legs.partition_point(candidate => candidate.frame <= frames) - 1]
-  leg.stretch.value_after(frames - leg.frame)
+  @course.value_on_likely_line(frames) else @value_by_adding(frames)
+}
+
+// Goes back to the nearest frame that's on a line, and runs the real loop from there.
+fn Timer.value_by_adding(self, frames: Frames) -> F64 {
+  hint.no_inline()
+
+  (known, known_value) = @last_known_value(frames)
+  var value = known_value
+  for _ in known..frames { value = @next(value) }
+  value
+}
+
+fn Timer.last_known_value(self, frames: Frames) -> (Frames, F64) {
+  for frame in reverse 1..=frames {
+    if @course.value_on_any_line(frame) is some(value) { return (frame, value) }
+  }
+
+  (0, @start)
+}
+
+fn Timer.next(self, value: F64) -> F64 {
+  widths.add(@course.width, value, @course.width.round(@given_increment))
 }
 
 // Returns the timer's value minus the exact `start + frames * increment`, rounded once to an F64.
 //
 // That's the start and the increment as they were given, so the drift includes what was lost in
 // storing them. To count only the additions, give `Timer.new` numbers from `width.round`.
-pub fn Timer.drift_after(self, frames: Frames) -> F64 {
+pub inline fn Timer.drift_after(self, frames: Frames) -> F64 {
   exact.excess(@value_after(frames), @given_start, frames, @given_increment)
 }
 
 // Finds the first frame whose value meets the threshold. That's frame 0 if the start does.
-pub fn Timer.crossing(self, threshold: Threshold) -> Crossing fails InputError {
-  claim fails == threshold.limit().is_nan()
+pub inline fn Timer.crossing(self, threshold: Threshold) -> Crossing fails InputError {
+  tested claim fails == threshold.limit().is_nan()
 
   // A threshold is called unreachable exactly when neither end of the timer's life meets it.
-  claim if succeeds {
+  tested claim if succeeds {
     (result is :at(_))
       == (threshold.is_met_by(@value_after(0)) or threshold.is_met_by(@freeze.value))
   }
 
   // It's said to move away only if it ends farther from the limit than it began.
-  claim if succeeds and result is :moves_away {
+  tested claim if succeeds and result is :moves_away {
     @freeze.value < @value_after(0) <= threshold.limit()
       or @freeze.value > @value_after(0) >= threshold.limit()
   }
 
   // It's said to freeze short only if it ends between its start and the limit.
-  claim if succeeds
+  tested claim if succeeds
       and result is :freezes_short
       and not @value_after(0).is_nan()
       and not @freeze.value.is_nan() {
@@ -118,28 +141,28 @@ pub fn Timer.crossing(self, threshold: Threshold) -> Crossing fails InputError {
 
   if threshold.limit().is_nan() { fail :threshold_is_nan }
 
-  start = @value_after(0)
-  if threshold.is_met_by(start) { return :at(0) }
-  if not threshold.is_met_by(@freeze.value) {
-    return if thresholds.moves_away(threshold, start, @freeze.value) {
-      :moves_away
-    } else {
-      :freezes_short
-    }
+  bar = Bar.new(threshold)
+  if bar.is_met_by(@start) { return :at(0) }
+  if not bar.is_met_by(@freeze.value) {
+    return if bar.is_left_behind(@start, @freeze.value) { :moves_away } else { :freezes_short }
   }
 
-  // A timer never turns back, so the legs that start short of the threshold all come first.
-  started_short = @legs.partition_point(leg => not threshold.is_met_by(leg.stretch.first))
-  Leg { frame, stretch } = @legs[started_short - 1]
-  :at(frame + steps_to_meet(stretch, threshold))
+  match @course.passing(bar.limit, bar.is_inclusive) {
+    :on(frame) => :at(frame)
+    :soon_after(frame) => :at(@crossing_by_adding(threshold, frame))
+    :on_overflow => :at(@freeze.frame)
+  }
 }
 
-// Counts the steps to a threshold that's met either in a stretch or on the frame after its last.
-fn steps_to_meet(stretch: Stretch, threshold: Threshold) -> Int {
-  require not threshold.is_met_by(stretch.first)
+// Runs the real loop, from a frame that's no later than the crossing.
+fn Timer.crossing_by_adding(self, threshold: Threshold, from: Frames) -> Frames {
+  hint.no_inline()
 
-  if not threshold.is_met_by(stretch.last()) { return stretch.steps + 1 }
+  var frame = from, value = @value_after(from)
+  while not threshold.is_met_by(value) {
+    value = @next(value)
+    frame += 1
+  }
 
-  steps = stretch.steps_up_to(threshold.limit())
-  if threshold.is_met_by(stretch.value_after(steps)) { steps } else { steps + 1 }
+  frame
 }

@@ -4,7 +4,6 @@
 import ./exact
 import ./floattimer { Crossing, Frames, Freeze, Threshold, Width }
 import ./stretches { Stretch }
-import ./thresholds
 import ./widths
 
 // A stretch, and the frame on which the timer holds its first value.
@@ -57,11 +56,7 @@ pub fn PlainTimer.crossing(self, threshold: Threshold) -> Crossing {
   start = @value_after(0)
   if threshold.is_met_by(start) { return :at(0) }
   if not threshold.is_met_by(@freeze.value) {
-    return if thresholds.moves_away(threshold, start, @freeze.value) {
-      :moves_away
-    } else {
-      :freezes_short
-    }
+    return if moves_away(threshold, start, @freeze.value) { :moves_away } else { :freezes_short }
   }
 
   // A timer never turns back, so the legs that start short of the threshold all come first.
@@ -76,4 +71,12 @@ fn steps_to_meet(stretch: Stretch, threshold: Threshold) -> Int {
 
   steps = stretch.steps_up_to(threshold.limit())
   if threshold.is_met_by(stretch.value_after(steps)) { steps } else { steps + 1 }
+}
+
+// Whether a timer that goes from `start` to `end` heads away from the values that meet a threshold.
+fn moves_away(threshold: Threshold, start: F64, end: F64) -> Bool {
+  match threshold {
+    :at_least(_) | :above(_) => end < start
+    :at_most(_) | :below(_) => end > start
+  }
 }

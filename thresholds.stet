@@ -19,10 +19,26 @@ pub fn Threshold.is_met_by(self, value: F64) -> Bool {
   }
 }
 
-// Whether a timer that goes from `start` to `end` heads away from the values that meet a threshold.
-pub fn moves_away(threshold: Threshold, start: F64, end: F64) -> Bool {
-  match threshold {
-    :at_least(_) | :above(_) => end < start
-    :at_most(_) | :below(_) => end > start
+// A threshold in a form that's tested with no branch on which way it faces, since a mix of rising
+// and falling timers would make that a coin toss. `direction` is 1 if a timer has to rise to meet
+// it, and otherwise -1.
+pub data Bar { limit: F64, direction: F64, is_inclusive: Bool }
+
+const directions = [1.0, -1.0]
+
+pub inline fn Bar.new(threshold: Threshold) -> Bar {
+  Bar {
+    limit: threshold.limit(),
+    direction: directions[Int(threshold is :at_most(_) | :below(_))],
+    is_inclusive: threshold is :at_least(_) | :at_most(_),
   }
+}
+
+pub inline fn Bar.is_met_by(self, value: F64) -> Bool {
+  value * @direction >= @limit * @direction and (value != @limit or @is_inclusive)
+}
+
+// Whether a timer that goes from `start` to `end` heads away from the values that meet the bar.
+pub inline fn Bar.is_left_behind(self, start: F64, end: F64) -> Bool {
+  end * @direction < start * @direction
 }

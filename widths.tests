@@ -17,3 +17,14 @@ test "a number just past a tie isn't rounded to the tie first" {
 test "a number that's too small for the width keeps its sign" {
   expect each(Width.f16, Width.f32).round(-1e-60).bits() == F64(-0.0).bits()
 }
+
+test "rounding to 16 bits agrees with the standard library's, at every float and every tie" {
+  for bits in 0..0x7c00 {
+    low = F64(F16.from_bits(u16(bits)).to_f32())
+    high = if bits == 0x7bff { 65_536.0 } else { F64(F16.from_bits(u16(bits + 1)).to_f32()) }
+    tie = (low + high) / 2.0
+    for number in [low, tie.nextafter(low), tie, -tie, tie.nextafter(high)] {
+      expect Width.f16.round(number).bits() == F64(F16.from_f64(number).to_f32()).bits()
+    }
+  }
+}

@@ -1,0 +1,184 @@
+// Follows a timer across its levels, to find their lines.
+
+part of course
+
+// The origin is this many frames after a timer's last inward frame, which is about that far from
+// zero.
+const last_inward_distance = 2
+
+// A course, the frame on which the timer freezes, and its final value.
+pub data Chart { course: Course, frame: Int, value: F64 }
+
+// Charts a timer from `second`, its value on frame 1. Both numbers have to be floats of the width.
+pub fn chart(second: F64, increment: F64, width: Width) -> Chart {
+  if increment == 0.0 {
+    return Chart { course: Course.empty(width), frame: 1, value: second }
+  }
+
+  fraction_bits = widths.fraction_bits(width)
+  (significand, unit) = split(increment)
+  levels = Levels.new(significand, fraction_bits)
+
+  // The increment is a whole number of places below the tie's level, and ends in a half on it. The
+  // top level is the last that's finite, and whose places are less than twice the increment.
+  tie = significand.trailing_zeros() + fraction_bits - 62
+  top = min(fraction_bits + Int(tie <= fraction_bits), widths.max_exponent(width) - exponent(unit))
+
+  // A start near zero may have finer bits than the increment, so it leaves by real additions.
+  var frame = 1, value = second
+  while -2.0 <= value / unit < 2.0 {
+    value = widths.add(width, value, increment)
+    frame += 1
+  }
+
+  (side, level, offset) = locate(value / unit, is_inclusive: false, fraction_bits)
+  if level > top { return Chart { course: Course.empty(width), frame, value } }
+
+  first_outward = if side < 0 { level } else { 1 - level }
+  var intercepts = List.filled(first_outward + top, 0)
+  (origin, entry) = if side < 0 {
+    // The outward lines aren't known yet, so their room serves as scratch space.
+    (frames, last) = go_inward(levels, offset, edit intercepts[..level], edit intercepts[level..])
+    (frame + frames + last_inward_distance, cross_zero(levels, last))
+  } else {
+    distance = Int(value / increment)
+    stride = levels.stride(level)
+    (
+      frame - distance,
+      Entry { level, distance: distance - offset / stride, offset: offset % stride },
+    )
+  }
+
+  distance = go_outward(levels, entry, tie, edit intercepts[max(first_outward, 0)..])
+  Chart {
+    course: Course {
+      intercepts,
+      origin,
+      unit,
+      digits: levels.digits,
+      fraction_bits,
+      first_outward: i8(first_outward),
+      width,
+    },
+    frame: origin + distance,
+
+    // A stride of one place lands on the next power of two, unless that's an overflow.
+    value: width.round(unit * F64(2 << top)),
+  }
+}
+
+// Splits a number into its significand, from the top bit down, and a power of two with its sign.
+inline fn split(number: F64) -> (u64, F64) {
+  top_bit = u64(1 << 63)
+  fraction = number.bits() & f64_fraction_mask
+  sign_and_exponent = number.bits() - fraction
+  if number.abs() >= F64.smallest_normal() {
+    return (top_bit | (fraction << 11), F64.from_bits(sign_and_exponent))
+  }
+
+  zeros = fraction.leading_zeros()
+  (fraction << zeros, F64.from_bits(sign_and_exponent | (top_bit >> zeros)))
+}
+
+// A subnormal's is given as -1023.
+inline fn exponent(number: F64) -> Int {
+  Int(number.abs().bits() >> f64_fraction_bits) - f64_exponent_bias
+}
+
+// Finds the inward lines, with one intercept for each level from the first down to 1. Returns the
+// number of frames until the last one on level 1, and its offset.
+//
+// Going inward, a level has its upper power of two and not its lower one, so `room` is one less
+// than the offset.
+inline fn go_inward(
+  levels: Levels,
+  room: Places,
+  edit intercepts: [Int],
+  edit last_frames: [Int],
+) -> (Int, Places) {
+  require 1 <= intercepts.size <= 53, intercepts.size <= last_frames.size
+
+  count = intercepts.size
+  var frame = room / levels.stride(count), gap = room % levels.stride(count)
+  (intercepts[0], last_frames[0]) = (gap + 1, frame)
+  for index in 1..count {
+    invariant 0 <= frame <= index * (1 << 54) and -(1 << 54) <= gap <= 1 << 54
+
+    // The step down is a stride of the lower level, whose places are half as long. If that falls
+    // short of the power of two, the real sum is rounded to it.
+    stride = levels.stride(count - index)
+    leap = levels.leap(stride, ahead: max(stride - 2 * (gap + 1), 0))
+    (frame, gap) = (frame + leap.frames, leap.gap)
+    (intercepts[index], last_frames[index]) = (gap + 1, frame)
+  }
+
+  // Only now is the origin known, to extend each line back to it.
+  origin = frame + last_inward_distance
+  for index in 0..count {
+    intercepts[index] -= (origin - last_frames[index]) * levels.stride(count - index)
+  }
+
+  (frame, gap + 1)
+}
+
+// A line's first point on an outward level, which is `distance` frames after the origin.
+type Entry { level: Level, distance: Int, offset: Places }
+
+// Goes from the last inward offset on level 1 to the first outward one. Every sum on the way is a
+// whole number of level 0's places, so only the last is rounded.
+inline fn cross_zero(levels: Levels, offset: Places) -> Entry {
+  stride = levels.stride(0)
+  room = 2 * (levels.size() + offset) + 2 * levels.size() - 1
+  Entry {
+    level: 1,
+    distance: room / stride + 1 - last_inward_distance,
+    offset: halve_to_even(stride - 1 - room % stride),
+  }
+}
+
+// Finds the outward lines, with one intercept for each level from the entry's up. Returns how many
+// frames after the origin the timer leaves the last.
+inline fn go_outward(levels: Levels, entry: Entry, tie: Int, edit intercepts: [Int]) -> Int {
+  require entry.level + intercepts.size <= 54, 0 <= entry.distance <= 1 << 55
+
+  var distance = entry.distance, offset = Int(entry.offset)
+  past_tie = (tie + 1 - entry.level).clamp(0, intercepts.size)
+  for index in 0..past_tie {
+    invariant 0 <= distance <= (index + 2) * (1 << 54) and -(1 << 55) <= offset <= 1 << 55
+
+    level = entry.level + index
+    stride = levels.stride(level)
+    whole = levels.whole_places(level)
+
+    // From an odd float, a tie rounds the other way. The line is the one that the timer then joins.
+    if level == tie {
+      offset += (offset & 1) * if stride == whole { 1 } else { -1 }
+    }
+
+    intercepts[index] = offset - distance * stride
+    leap = levels.leap(stride, ahead: offset)
+    distance += leap.frames
+    offset = if level < tie {
+      halve_to_even(stride - 1 - leap.gap)
+    } else {
+      (whole - leap.gap) >> 1
+    }
+  }
+
+  // The next level's places are twice as long. From here on the increment has a fraction of a place
+  // left over, so the step up is never a tie.
+  for index in past_tie..intercepts.size {
+    invariant 0 <= distance <= (index + 2) * (1 << 54) and -(1 << 55) <= offset <= 1 << 55
+
+    level = entry.level + index
+    stride = levels.stride(level)
+    intercepts[index] = offset - distance * stride
+    leap = levels.leap(stride, ahead: offset)
+    distance += leap.frames
+    offset = (levels.whole_places(level) - leap.gap) >> 1
+  }
+
+  distance
+}
+
+inline fn halve_to_even(number: Int) -> Int { (number + ((number >> 1) & 1)) >> 1 }

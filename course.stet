@@ -1,0 +1,127 @@
+// A timer's values from frame 1 until it freezes, as a straight line on each level that it passes.
+//
+// A timer that's heading for zero first goes inward, down to level 1. Then every timer goes
+// outward, until its stride is zero or it overflows. A value's level is in its exponent, and a
+// frame's can be estimated from how long before or after zero it is, so no question needs a search.
+//
+// The few frames below level 1 have no line, and a tie can put a level's first frame off its line.
+// The caller reaches those by real additions, from a frame shortly before.
+
+part charting
+
+import arrays
+import ./levels { Level, Levels, Places }
+import ./widths { FractionBits, Width }
+
+const f64_fraction_bits = 52
+const f64_fraction_mask = (1 << f64_fraction_bits) - 1
+const f64_exponent_bias = 1023
+
+// The small fields are together, and not in a Levels and a Timer, so that they share one word.
+pub type Course {
+  // A line's offset on some frame is its intercept, plus a stride for each frame between that one
+  // and the origin. The lines are in the order that the timer takes them.
+  intercepts: List<Int> = [],
+
+  // A frame on which the timer is near zero, or would have been if it had started earlier.
+  origin: Int = 0,
+
+  // The power of two at the bottom of level 0, with the increment's sign. Measured in these, every
+  // timer rises, and none of its values on a line is subnormal.
+  unit: F64 = 1.0,
+  digits: u64 = 0,
+  fraction_bits: FractionBits = f64_fraction_bits,
+
+  // Where the line that goes outward on level 1 is among the intercepts, or would be.
+  first_outward: i8 = 0,
+  pub readonly width: Width,
+}
+
+// The course of a timer that freezes before it's on any line.
+pub inline fn Course.empty(width: Width) -> Course { Course { width } }
+
+// Returns the value on a frame after the start, if it's on the line that it's likeliest to be on.
+pub inline fn Course.value_on_likely_line(self, frame: Int) -> F64? {
+  time = frame - @origin
+  @value_on_level(@levels().level_after(time.abs()), time)
+}
+
+// Returns the value on a frame after the start, if it's on any line. A stride is within a factor of
+// two of the increment, so drift can only make the likely level wrong by one.
+pub fn Course.value_on_any_line(self, frame: Int) -> F64? {
+  time = frame - @origin
+  likely = @levels().level_after(time.abs())
+  @value_on_level(likely, time)
+    else @value_on_level(likely + 1, time)
+    else @value_on_level(likely - 1, time)
+}
+
+// `time` is the number of frames since the origin.
+inline fn Course.value_on_level(self, level: Int, time: Int) -> F64? {
+  if not 1 <= level < 64 { return none }
+
+  side = side_of(time)
+  intercept = try @intercepts.get(@line_index(level, side))
+  stride = @levels().stride(level)
+  offset = intercept + time.abs() * stride
+
+  // Going outward, an offset of up to one stride may be the level's first.
+  size = @levels().size()
+  if not (stride & ~side) < offset < size { return none }
+
+  places = ((size + offset) ^ side) - side
+  F64(places) * powers_of_two[f64_fraction_bits + level - @fraction_bits] * @unit
+}
+
+// When a timer gets past a limit: on a known frame, a few frames after one, or as it overflows.
+pub type Passing = on(Int) | soon_after(Int) | on_overflow
+
+// The limit has to be one that the timer starts short of and ends past. If `is_inclusive`, being
+// equal to it counts as being past it.
+pub inline fn Course.passing(self, limit: F64, is_inclusive: Bool) -> Passing {
+  (side, level, offset) = locate(limit / @unit, is_inclusive, @fraction_bits)
+  if level < 1 {
+    goes_inward = @first_outward > 0
+    return :soon_after(if goes_inward { @origin - last_inward_distance } else { 0 })
+  }
+
+  index = @line_index(level, side)
+  if index < 0 or @intercepts.is_empty() { return :soon_after(0) }
+  if index >= @intercepts.size { return :on_overflow }
+
+  // That many steps from the origin, the line is at its last point on the limit's inner side.
+  stride = @levels().stride(level)
+  steps = (offset - @intercepts[index]) / stride
+  frame = @origin + 1 + (steps ^ side)
+
+  // A tie can put the level's first frame, or the start, one place off the line.
+  if offset <= stride { :soon_after(max(frame - 3, 0)) } else { :on(max(frame, 1)) }
+}
+
+// Takes a limit in units, and finds the gap between floats that a rising timer has to cross to get
+// past it. Returns the gap's side of zero, and the level and offset of the float at its inner end.
+inline fn locate(
+  limit: F64,
+  is_inclusive: Bool,
+  fraction_bits: FractionBits,
+) -> (Int, Int, Places) {
+  bits = Int.wrap(limit.bits())
+  inner = (bits & Int.max_value()) - Int(is_inclusive != (bits < 0))
+  level = (inner >> f64_fraction_bits) - f64_exponent_bias
+  (side_of(bits), level, (inner & f64_fraction_mask) >> (f64_fraction_bits - fraction_bits))
+}
+
+// Returns -1 before zero, where a timer goes inward, and 0 after it. Questions come in no order
+// that the processor could predict, so this is used as a mask, and never branched on.
+inline fn side_of(number: Int) -> Int { number >> 63 }
+
+inline fn Course.line_index(self, level: Int, side: Int) -> Int {
+  @first_outward + ((level - 1) ^ side)
+}
+
+inline fn Course.levels(self) -> Levels {
+  Levels { digits: @digits, fraction_bits: @fraction_bits }
+}
+
+// These start from 2^-52.
+const powers_of_two: [F64; 128] = arrays.filled_by(index => (1.0).ldexp(index - f64_fraction_bits))

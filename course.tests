@@ -1,0 +1,39 @@
+import ./leaping { PlainTimer }
+import ./plain { Loop, awkward_loops }
+
+// Only frames near zero, or at the edge of a level, are left to real additions.
+const most_additions = 16
+
+fn course_of(game: Loop) -> Course {
+  chart(game.next(game.start), game.increment, game.width).course
+}
+
+// A timer passes at most 56 binades on each side of zero.
+test "a timer's whole life takes few leaps" (seed: u64) {
+  for game in awkward_loops(seed) { expect course_of(game).intercepts.size <= 2 * 56 }
+}
+
+test "every frame is soon after the start, or after a frame that's on a line" (seed: u64) {
+  halves = each(0, 1, 2)
+  for game in awkward_loops(seed) {
+    charted = course_of(game)
+    for leg in PlainTimer.new(game.start, game.increment, game.width).legs {
+      frame = leg.frame + leg.stretch.steps * halves / 2
+      expect frame <= most_additions
+        or most_additions.any_below(back => charted.value_on_any_line(frame - back) is not none)
+    }
+  }
+}
+
+test "a passing that's left to real additions takes few of them" (seed: u64, is_inclusive: Bool) {
+  for game in awkward_loops(seed) {
+    charted = course_of(game)
+    plain = PlainTimer.new(game.start, game.increment, game.width)
+    for leg in plain.legs {
+      passed_on = leg.frame + Int(not is_inclusive)
+      if passed_on > 0 and charted.passing(leg.stretch.first, is_inclusive) is :soon_after(frame) {
+        expect frame < passed_on <= frame + most_additions
+      }
+    }
+  }
+}

@@ -1,0 +1,78 @@
+// An increment, as the floats of each size see it.
+//
+// Level 0 is the binade that the increment itself is in, level 1 is the next one up, and so on. A
+// level's floats are `size` evenly spaced places, and a float's offset is how many of those it's
+// above the level's power of two. Each frame moves a timer by the level's stride, which is the
+// increment rounded to whole places. stretches.stet says why.
+
+import ./widths { FractionBits }
+
+pub type Level = Int where 0 <= it < 64
+
+// A distance within a level, or the length of a stride.
+pub type Places = Int where 0 <= it <= 1 << 53
+
+// `digits` is the increment's significand from the top bit down, as `Levels.new` adjusts it.
+pub data Levels { digits: u64, fraction_bits: FractionBits }
+
+// Strides round halves up, and the increment ends in a half on just one level. If it should round
+// down there, to an even stride, then taking a hair off it does that and changes no other stride.
+pub inline fn Levels.new(significand: u64, fraction_bits: FractionBits) -> Levels {
+  require significand >= 1 << 63
+
+  rounds_down = (significand >> significand.trailing_zeros()) & 2 == 0
+  Levels { digits: significand - u64(rounds_down), fraction_bits }
+}
+
+pub inline fn Levels.size(self) -> Places { 1 << @fraction_bits }
+
+pub inline fn Levels.stride(self, level: Level) -> Places { (@half_places(level) + 1) >> 1 }
+
+// The increment rounded down, on a level where it isn't a whole number of places.
+pub inline fn Levels.whole_places(self, level: Level) -> Places { @half_places(level) >> 1 }
+
+inline fn Levels.half_places(self, level: Level) -> Int {
+  Int(@digits >> (62 - @fraction_bits)) >> level
+}
+
+// The level of the increment times this many frames, or -1 for none.
+pub inline fn Levels.level_after(self, frames: Int) -> Int {
+  require frames >= 0
+
+  (u64(frames) * 2).mul_high(@digits).bit_width() - 1
+}
+
+// How many frames a timer spends on a level, and how far its last is from the level's far end.
+pub data Leap { frames: Int, gap: Int }
+
+// Crosses a level, from at most one stride past its near end.
+//
+// The division is of the whole level, and not of what's left of it. That way it doesn't wait for
+// the level before, and the processor works on several at once.
+pub inline fn Levels.leap(self, stride: Places, ahead: Int) -> Leap {
+  require ahead <= stride
+
+  (steps, spare) = @divide_level(stride)
+  gap = spare - ahead
+  overshoots = gap >> 63  // It's -1 or 0, as a branch here would be a coin toss.
+  Leap { frames: steps + 1 + overshoots, gap: gap + (stride & overshoots) }
+}
+
+// Divides the distance from a level's first float to its last. The highest ten levels of every
+// timer have short strides, which a table divides by faster than the processor does.
+inline fn Levels.divide_level(self, stride: Places) -> (Places, Places) {
+  length = @size() - 1
+  if stride >= short_strides { return (length / stride, length % stride) }
+
+  steps = steps_in_f64_level[stride] >> (52 - @fraction_bits)
+  (steps, length - steps * stride)
+}
+
+const short_strides = 1024
+const steps_in_f64_level = steps_table()
+
+fn steps_table() -> [Places; short_strides] {
+  var steps: [Places; short_strides] = [0; short_strides]
+  for stride in 1..short_strides { steps[stride] = ((1 << 52) - 1) / stride }
+  steps
+}
