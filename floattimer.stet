@@ -48,7 +48,7 @@ pub type Timer {
 // Follows a timer until it freezes, which takes one leap for each power of two that it passes.
 // The start and the increment are first rounded to the width, as storing them in the game would.
 pub fn Timer.new(start: F64, increment: F64, width: Width) -> Timer fails InputError {
-  tested claim fails == not (width.round(start).is_finite() and width.round(increment).is_finite())
+  claim fails == not (width.round(start).is_finite() and width.round(increment).is_finite())
 
   stored_start = width.round(start)
   stored_increment = width.round(increment)
@@ -108,28 +108,28 @@ fn Timer.next(self, value: F64) -> F64 {
 //
 // That's the start and the increment as they were given, so the drift includes what was lost in
 // storing them. To count only the additions, give `Timer.new` numbers from `width.round`.
-pub inline fn Timer.drift_after(self, frames: Frames) -> F64 {
+pub fn Timer.drift_after(self, frames: Frames) -> F64 {
   exact.excess(@value_after(frames), @given_start, frames, @given_increment)
 }
 
 // Finds the first frame whose value meets the threshold. That's frame 0 if the start does.
-pub inline fn Timer.crossing(self, threshold: Threshold) -> Crossing fails InputError {
-  tested claim fails == threshold.limit().is_nan()
+pub fn Timer.crossing(self, threshold: Threshold) -> Crossing fails InputError {
+  claim fails == threshold.limit().is_nan()
 
   // A threshold is called unreachable exactly when neither end of the timer's life meets it.
-  tested claim if succeeds {
+  claim if succeeds {
     (result is :at(_))
       == (threshold.is_met_by(@value_after(0)) or threshold.is_met_by(@freeze.value))
   }
 
   // It's said to move away only if it ends farther from the limit than it began.
-  tested claim if succeeds and result is :moves_away {
+  claim if succeeds and result is :moves_away {
     @freeze.value < @value_after(0) <= threshold.limit()
       or @freeze.value > @value_after(0) >= threshold.limit()
   }
 
   // It's said to freeze short only if it ends between its start and the limit.
-  tested claim if succeeds
+  claim if succeeds
       and result is :freezes_short
       and not @value_after(0).is_nan()
       and not @freeze.value.is_nan() {
@@ -142,6 +142,7 @@ pub inline fn Timer.crossing(self, threshold: Threshold) -> Crossing fails Input
   if threshold.limit().is_nan() { fail :threshold_is_nan }
 
   bar = Bar.new(threshold)
+  proof thresholds.bar_agrees(threshold, @start, @freeze.value)
   if bar.is_met_by(@start) { return :at(0) }
   if not bar.is_met_by(@freeze.value) {
     return if bar.is_left_behind(@start, @freeze.value) { :moves_away } else { :freezes_short }

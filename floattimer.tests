@@ -275,3 +275,13 @@ test "a game's clock gives the plain version's answers" (seed: u64, width: Width
   increment = [1.0, -1.0][rng.below(2)] / F64(1 + rng.below(360))
   expect_plain_answers(start, increment, width, edit rng)
 }
+
+// Such a start leaves zero by real additions, and may have finer bits than the increment.
+test "a start near zero gives the plain version's answers" (seed: u64, chosen: u8) {
+  var rng = random.new(seed)
+  games = awkward_loops(seed)
+  Loop { increment, width, .. } = games[chosen % games.size]
+  multiple = if rng.chance(0.5) { F64(rng.below(13) - 8) } else { 12.0 * rng.float() - 8.0 }
+  if not width.round(multiple * increment).is_finite() { return }
+  expect_plain_answers(multiple * increment, increment, width, edit rng)
+}

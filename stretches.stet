@@ -1,4 +1,5 @@
-// Finds how far a timer can go in one leap.
+// Finds how far a timer can go in one leap. This is the plain way, which the tests compare
+// course.stet with. The package itself doesn't call it.
 //
 // A binade is the floats of one sign from a power of two up to the next. They're evenly spaced, so
 // adding the increment to any of them leaves the same remainder to be rounded, and moves it the

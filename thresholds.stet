@@ -42,3 +42,21 @@ pub inline fn Bar.is_met_by(self, value: F64) -> Bool {
 pub inline fn Bar.is_left_behind(self, start: F64, end: F64) -> Bool {
   end * @direction < start * @direction
 }
+
+// A bar is met by the same values as its threshold, and is left behind by going the other way.
+pub proof fn bar_agrees(threshold: Threshold, start: F64, end: F64) {
+  spec bar = Bar.new(threshold)
+
+  claim bar.is_met_by(start) == threshold.is_met_by(start)
+  claim bar.is_met_by(end) == threshold.is_met_by(end)
+  claim bar.is_left_behind(start, end)
+    == if threshold is :at_least(_) | :above(_) { end < start } else { end > start }
+
+  only_the_sign_changes(threshold.limit())
+  only_the_sign_changes(start)
+  only_the_sign_changes(end)
+}
+
+proof fn only_the_sign_changes(value: F64) {
+  claim identical(value * 1.0, value) and identical(value * -1.0, -value)
+}
