@@ -1,5 +1,5 @@
 # floattimer
-What will `timer += 1.0f / 60` hold after a month? This Stet package gives the frame-by-frame loop's answer, bit for bit, in about a microsecond. It also finds when the timer crosses a threshold, when it freezes, and how far it has drifted.
+What will `timer += 1.0f / 60` hold after a month? This Stet package gives the frame-by-frame loop's answer, bit for bit, in a fraction of a microsecond. It also finds when the timer crosses a threshold, when it freezes, and how far it has drifted.
 
 Add it to your project with `stet add PATH/TO/THIS/FOLDER games/floattimer`.
 
@@ -40,27 +40,33 @@ Values of every width are passed as F64s, which hold them exactly. A threshold i
 The loop that's matched adds two floats of the same width, and rounds to nearest with ties to even, as IEEE 754 does by default. In C, that's `timer += 1.0f / 60` for a float. Without the `f`, C adds a double, which can round differently.
 
 ## How it works
-Between neighboring powers of two, floats are evenly spaced, so once two steps in a row are equal, the rest are too. One integer division says how many of them fit, and a real addition takes the timer over the edge. `Timer.new` leaps like that to the freeze and keeps the stretches, and each question is a binary search among them.
+Between neighboring powers of two, floats are evenly spaced, so a timer's values there lie on a straight line. One integer division says how many steps fit, and where the next line starts. `Timer.new` leaps like that to the freeze (charting.stet), and keeps one number for each line. A question finds its line from an exponent, with no search (course.stet). The few frames around zero, and the first on each line, are reached by real additions.
 
-These times are from bench/main.stet, on one core of a Xeon server:
+These are the best times from bench/main.stet, on one core of a Xeon server:
 
 | Width | `Timer.new` | `value_after` | `crossing` | `drift_after` |
 |-|-:|-:|-:|-:|
-| f16 | 410 ns | 9 ns | 24 ns | 37 ns |
-| f32 | 440 ns | 11 ns | 29 ns | 47 ns |
-| f64 | 780 ns | 13 ns | 35 ns | 46 ns |
+| f16 | 70 ns | 7 ns | 9 ns | 10 ns |
+| f32 | 100 ns | 7 ns | 9 ns | 10 ns |
+| f64 | 200 ns | 7 ns | 9 ns | 9 ns |
+
+A question that needs real additions takes up to about 30 ns, and one about a timer with a subnormal increment up to about 250 ns. A timer takes 96 bytes, and 8 more for each power of two that it passes.
+
+bench/survey.stet makes four million timers and asks 78 million questions, in a little over a second and under 4 MB.
 
 ## What's proved
 - `Timer.new` and `crossing` refuse just the inputs that the table above names.
 - A threshold is called unreachable exactly when neither the timer's start nor its reported final value meets it. It's `:moves_away` only if the timer ends farther from the limit than it began, and `:freezes_short` only if it ends between its start and the limit. The four comparisons, finding that final value, and that a timer never turns back are only tested.
 - `value_after` and `crossing` don't allocate.
-- Two parts of a leap: its number of steps is the most that stay strictly between the powers of two, and in an integer model of rounding, two equal steps go on repeating (steadiness.stet). That real floats follow this model is only tested.
+- In an integer model of rounding, two equal steps go on repeating (steadiness.stet). That real floats and the package's lines follow this model is only tested.
+- In the plain version that the tests use (stretches.stet), a leap's number of steps is the most that stay strictly between the powers of two. The package's own leaps are only tested.
 
 ## What's only tested
 That values, crossing frames and freezes match the loop is tested and not proved. laws.stet states the first two as claims.
 - Generated timers of each width, which lean toward ties, zero, subnormals and overflow, are compared with a plain loop for their first 300 frames. Beyond that, single additions are checked in every stretch up to the freeze.
+- Every answer is compared with a plain version's (leaping.tests), at both ends of every stretch and inside it, for generated timers and for games' clocks.
 - test/billions.stet compares every frame of a month at 32 and 64 bits, and every thousandth of a five-billion-frame countdown through zero.
-- slow/every_f16.stet checks the leap for all four billion pairs of a 16-bit start and increment. Build it like the demo. It takes over a minute.
+- For all four billion pairs of a 16-bit start and increment, slow/every_f16_timer.stet checks the freeze, and a value and a crossing on one frame. slow/every_f16.stet checks the plain version's leap. Build them like the demo. Each takes over a minute.
 - Drift is compared with exact fractions, big integers and a fused multiply-add.
 
-Indexes and integer overflow are checked at run time where the compiler can't rule them out. That `Timer.new` ends, and after few leaps, is only tested.
+Indexes and integer overflow are checked at run time where the compiler can't rule them out. That each call ends, and after few leaps or additions, is only tested.
