@@ -9,7 +9,6 @@
 
 part charting
 
-import arrays
 import ./levels { Level, Levels, Places }
 import ./widths { FractionBits, Width }
 
@@ -124,4 +123,10 @@ inline fn Course.levels(self) -> Levels {
 }
 
 // These start from 2^-52.
-const powers_of_two: [F64; 128] = arrays.filled_by(index => (1.0).ldexp(index - f64_fraction_bits))
+const powers_of_two = powers_table()
+
+fn powers_table() -> [F64; 128] {
+  var powers = [0.0; 128]
+  for index in 0..powers.size { powers[index] = (1.0).ldexp(index - f64_fraction_bits) }
+  powers
+}

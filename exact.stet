@@ -2,7 +2,6 @@
 // numbers, so F64 arithmetic could make an error as large as the one that it's measuring.
 
 import big { Integer }
-import hint
 
 const fraction_bits = 52
 const min_exponent = -1074
@@ -38,9 +37,8 @@ inline fn split_excess(value: F64, start: F64, count: Int, increment: F64) -> F6
   (third - bias) + (lost_from_value + lost_from_start + lost_from_product)
 }
 
-fn plain_excess(value: F64, start: F64, count: Int, increment: F64) -> F64 {
-  hint.no_inline()
-
+// This is `simd` only because that keeps it from being inlined, which would slow the common case.
+simd fn plain_excess(value: F64, start: F64, count: Int, increment: F64) -> F64 {
   if not value.is_finite() { return value }
   sum([times(1, value), times(1, -start), times(count, -increment)])
 }

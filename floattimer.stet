@@ -5,7 +5,6 @@
 
 pub module
 
-import hint
 import ./course { Chart, Course }
 import ./exact
 import ./thresholds { Bar }
@@ -84,8 +83,6 @@ pub inline fn Timer.value_after(self, frames: Frames) -> F64 {
 
 // Goes back to the nearest frame that's on a line, and runs the real loop from there.
 fn Timer.value_by_adding(self, frames: Frames) -> F64 {
-  hint.no_inline()
-
   (known, known_value) = @last_known_value(frames)
   var value = known_value
   for _ in known..frames { value = @next(value) }
@@ -155,10 +152,9 @@ pub fn Timer.crossing(self, threshold: Threshold) -> Crossing fails InputError {
   }
 }
 
-// Runs the real loop, from a frame that's no later than the crossing.
-fn Timer.crossing_by_adding(self, threshold: Threshold, from: Frames) -> Frames {
-  hint.no_inline()
-
+// Runs the real loop, from a frame that's no later than the crossing. It's `simd` only because that
+// keeps it from being inlined, which would make `crossing` too large to inline in its callers.
+simd fn Timer.crossing_by_adding(self, threshold: Threshold, from: Frames) -> Frames {
   var frame = from, value = @value_after(from)
   while not threshold.is_met_by(value) {
     value = @next(value)
