@@ -24,13 +24,7 @@ pub fn chart(second: F64, increment: F64, width: Width) -> Chart {
   tie = significand.trailing_zeros() + fraction_bits - 62
   top = min(fraction_bits + Int(tie <= fraction_bits), widths.max_exponent(width) - exponent(unit))
 
-  // A start near zero may have finer bits than the increment, so it leaves by real additions.
-  var frame = 1, value = second
-  while -2.0 <= value / unit < 2.0 {
-    value = widths.add(width, value, increment)
-    frame += 1
-  }
-
+  (frame, value) = leave_zero(second, increment, unit, width)
   (side, level, offset) = locate(value / unit, is_inclusive: false, fraction_bits)
   if level > top { return Chart { course: Course.empty(width), frame, value } }
 
@@ -65,6 +59,18 @@ pub fn chart(second: F64, increment: F64, width: Width) -> Chart {
     // A stride of one place lands on the next power of two, unless that's an overflow.
     value: width.round(unit * F64(2 << top)),
   }
+}
+
+// A start near zero may have finer bits than the increment, so it leaves by real additions. Each
+// gains at least a unit. Returns the first frame that's on level 1 or above, and its value.
+inline fn leave_zero(second: F64, increment: F64, unit: F64, width: Width) -> (Int, F64) {
+  var value = second
+  for frame in 1..6 {
+    if not -2.0 <= value / unit < 2.0 { return (frame, value) }
+    value = widths.add(width, value, increment)
+  }
+
+  panic("four additions cross level 0")
 }
 
 // Splits a number into its significand, from the top bit down, and a power of two with its sign.

@@ -16,6 +16,10 @@ pub type Threshold = thresholds.Threshold
 // A number of frames, or the frame that ends them. Frame 0 is the start, before any addition.
 pub type Frames = Int where it >= 0
 
+// No question needs more real additions than this. The loops stop here, so that a wrong line would
+// be a panic and not a hang.
+const most_additions = 64
+
 // Names the input that was refused.
 pub type InputError = start_not_finite | increment_not_finite | threshold_is_nan
 
@@ -48,6 +52,8 @@ pub type Timer {
 // The start and the increment are first rounded to the width, as storing them in the game would.
 pub fn Timer.new(start: F64, increment: F64, width: Width) -> Timer fails InputError {
   claim fails == not (width.round(start).is_finite() and width.round(increment).is_finite())
+  claim terminates
+  claim widths.add.calls.size <= 6
 
   stored_start = width.round(start)
   stored_increment = width.round(increment)
@@ -73,6 +79,8 @@ pub fn Timer.new(start: F64, increment: F64, width: Width) -> Timer fails InputE
 // Returns what the timer holds after this many additions. Converting it to the timer's own width,
 // as in `F32(value)`, loses nothing.
 pub inline fn Timer.value_after(self, frames: Frames) -> F64 {
+  claim terminates
+  claim widths.add.calls.size <= 64
   claim never allocates
 
   if frames == 0 { return @start }
@@ -90,11 +98,15 @@ fn Timer.value_by_adding(self, frames: Frames) -> F64 {
 }
 
 fn Timer.last_known_value(self, frames: Frames) -> (Frames, F64) {
-  for frame in reverse 1..=frames {
+  claim frames - most_additions <= result.0 <= frames
+
+  for back in 0..most_additions {
+    frame = frames - back
+    if frame <= 0 { return (0, @start) }
     if @course.value_on_any_line(frame) is some(value) { return (frame, value) }
   }
 
-  (0, @start)
+  panic("every frame is soon after one that's on a line")
 }
 
 fn Timer.next(self, value: F64) -> F64 {
@@ -134,6 +146,8 @@ pub fn Timer.crossing(self, threshold: Threshold) -> Crossing fails InputError {
       or @value_after(0) >= @freeze.value >= threshold.limit()
   }
 
+  claim terminates
+  claim widths.add.calls.size <= 128
   claim never allocates
 
   if threshold.limit().is_nan() { fail :threshold_is_nan }
@@ -155,11 +169,11 @@ pub fn Timer.crossing(self, threshold: Threshold) -> Crossing fails InputError {
 // Runs the real loop, from a frame that's no later than the crossing. It's `simd` only because that
 // keeps it from being inlined, which would make `crossing` too large to inline in its callers.
 simd fn Timer.crossing_by_adding(self, threshold: Threshold, from: Frames) -> Frames {
-  var frame = from, value = @value_after(from)
-  while not threshold.is_met_by(value) {
+  var value = @value_after(from)
+  for frame in from..from + most_additions {
+    if threshold.is_met_by(value) { return frame }
     value = @next(value)
-    frame += 1
   }
 
-  frame
+  panic("a crossing is soon after the frame that its line gives")
 }
