@@ -11,6 +11,8 @@ pub data Chart { course: Course, frame: Int, value: F64 }
 
 // Charts a timer from `second`, its value on frame 1. Both numbers have to be floats of the width.
 pub fn chart(second: F64, increment: F64, width: Width) -> Chart {
+  claim 1 <= result.frame <= 1 << 58
+
   if increment == 0.0 {
     return Chart { course: Course.empty(width), frame: 1, value: second }
   }
@@ -24,6 +26,8 @@ pub fn chart(second: F64, increment: F64, width: Width) -> Chart {
   tie = significand.trailing_zeros() + fraction_bits - 62
   top = min(fraction_bits + Int(tie <= fraction_bits), widths.max_exponent(width) - exponent(unit))
 
+  proof strides.tie_has_even_stride(significand, fraction_bits)
+
   (frame, value) = leave_zero(second, increment, unit, width)
   (side, level, offset) = locate(value / unit, is_inclusive: false, fraction_bits)
   if level > top { return Chart { course: Course.empty(width), frame, value } }
@@ -35,8 +39,12 @@ pub fn chart(second: F64, increment: F64, width: Width) -> Chart {
     (frames, last) = go_inward(levels, offset, edit intercepts[..level], edit intercepts[level..])
     (frame + frames + last_inward_distance, cross_zero(levels, last))
   } else {
-    distance = Int(value / increment)
     stride = levels.stride(level)
+    proof strides.stride_fits(levels, level)
+    proof strides.leap_fits(levels, level, offset / stride)
+
+    // This is an estimate. Any origin gives the same lines, and a good one finds them sooner.
+    distance = (value / increment).to_int_clamped(offset / stride, 2 << level)
     (
       frame - distance,
       Entry { level, distance: distance - offset / stride, offset: offset % stride },
@@ -44,6 +52,14 @@ pub fn chart(second: F64, increment: F64, width: Width) -> Chart {
   }
 
   distance = go_outward(levels, entry, tie, edit intercepts[max(first_outward, 0)..])
+  proof if side >= 0 {
+    scaling_keeps_order(
+      distance - entry.distance,
+      offset / levels.stride(level),
+      levels.stride(level),
+    )
+  }
+
   Chart {
     course: Course {
       intercepts,
@@ -64,6 +80,8 @@ pub fn chart(second: F64, increment: F64, width: Width) -> Chart {
 // A start near zero may have finer bits than the increment, so it leaves by real additions. Each
 // gains at least a unit. Returns the first frame that's on level 1 or above, and its value.
 inline fn leave_zero(second: F64, increment: F64, unit: F64, width: Width) -> (Int, F64) {
+  claim 1 <= result.0 <= 5 and not -2.0 <= result.1 / unit < 2.0
+
   var value = second
   for frame in 1..6 {
     if not -2.0 <= value / unit < 2.0 { return (frame, value) }
@@ -75,6 +93,9 @@ inline fn leave_zero(second: F64, increment: F64, unit: F64, width: Width) -> (I
 
 // Splits a number into its significand, from the top bit down, and a power of two with its sign.
 inline fn split(number: F64) -> (u64, F64) {
+  proved require number != 0.0
+  claim result.0 >= 1 << 63
+
   top_bit = u64(1 << 63)
   fraction = number.bits() & f64_fraction_mask
   sign_and_exponent = number.bits() - fraction
@@ -103,24 +124,43 @@ inline fn go_inward(
   edit last_frames: [Int],
 ) -> (Int, Places) {
   require 1 <= intercepts.size <= 53, intercepts.size <= last_frames.size
+  proved require levels.moves_up_to(intercepts.size) and room < levels.size()
+  claim 0 <= result.0 <= 1 << 55 and 1 <= result.1 <= levels.stride(1)
+  claim intercepts.all(intercept => intercept.abs() <= 1 << 59)
 
   count = intercepts.size
+  proof strides.stride_fits(levels, count)
+  proof strides.leap_fits(levels, count, room / levels.stride(count))
   var frame = room / levels.stride(count), gap = room % levels.stride(count)
   (intercepts[0], last_frames[0]) = (gap + 1, frame)
   for index in 1..count {
     invariant 0 <= frame <= index * (1 << 54) and -(1 << 54) <= gap <= 1 << 54
+    invariant 0 <= gap < levels.stride(count - index + 1)
+    invariant frame + (2 << (count - index)) <= 2 << count
+    invariant every done in 0..index {
+      1 <= intercepts[done] <= 1 << 53
+        and 0 <= last_frames[done] <= frame
+        and frame + (2 << (count - index)) <= last_frames[done] + (2 << (count - done))
+    }
 
     // The step down is a stride of the lower level, whose places are half as long. If that falls
     // short of the power of two, the real sum is rounded to it.
     stride = levels.stride(count - index)
+    proof strides.stride_fits(levels, count - index)
     leap = levels.leap(stride, ahead: max(stride - 2 * (gap + 1), 0))
+    proof strides.leap_fits(levels, count - index, leap.frames - 1)
     (frame, gap) = (frame + leap.frames, leap.gap)
     (intercepts[index], last_frames[index]) = (gap + 1, frame)
   }
 
   // Only now is the origin known, to extend each line back to it.
   origin = frame + last_inward_distance
+  spec lasts = intercepts
   for index in 0..count {
+    invariant every done in 0..index { intercepts[done].abs() <= 1 << 59 }
+    invariant every left in index..count { intercepts[left] == lasts[left] }
+
+    proof strides.travel_fits(levels, count - index, origin - last_frames[index])
     intercepts[index] -= (origin - last_frames[index]) * levels.stride(count - index)
   }
 
@@ -133,7 +173,12 @@ type Entry { level: Level, distance: Int, offset: Places }
 // Goes from the last inward offset on level 1 to the first outward one. Every sum on the way is a
 // whole number of level 0's places, so only the last is rounded.
 inline fn cross_zero(levels: Levels, offset: Places) -> Entry {
+  proved require 1 <= offset <= levels.stride(1)
+  claim result.level == 1 and 0 <= result.distance <= 4 and result.offset <= levels.stride(1)
+
   stride = levels.stride(0)
+  proof strides.stride_fits(levels, 0)
+  proof strides.strides_halve(levels, 0)
   room = 2 * (levels.size() + offset) + 2 * levels.size() - 1
   Entry {
     level: 1,
@@ -145,14 +190,36 @@ inline fn cross_zero(levels: Levels, offset: Places) -> Entry {
 // Finds the outward lines, with one intercept for each level from the entry's up. Returns how many
 // frames after the origin the timer leaves the last.
 inline fn go_outward(levels: Levels, entry: Entry, tie: Int, edit intercepts: [Int]) -> Int {
+  spec top = entry.level + (old intercepts).size - 1
+  spec first_stride = levels.stride(entry.level)
+
   require entry.level + intercepts.size <= 54, 0 <= entry.distance <= 1 << 55
+  proved require 1 <= entry.level <= top and levels.moves_up_to(top)
+  proved require entry.distance <= 2 << entry.level and entry.offset <= levels.stride(entry.level)
+  proved require -64 <= tie <= 53 and (tie < 0 or levels.stride(tie) % 2 == 0)
+  claim entry.distance <= result <= 1 << 55
+  claim entry.offset + (result - entry.distance) * first_stride >= levels.size() - 1
+  claim intercepts.all(intercept => intercept.abs() <= 1 << 59)
 
   var distance = entry.distance, offset = Int(entry.offset)
   past_tie = (tie + 1 - entry.level).clamp(0, intercepts.size)
   for index in 0..past_tie {
     invariant 0 <= distance <= (index + 2) * (1 << 54) and -(1 << 55) <= offset <= 1 << 55
+    invariant distance <= 2 << (entry.level + index)
+    invariant if index == 0 {
+      (distance, offset) == (entry.distance, entry.offset)
+    } else {
+      distance >= entry.distance
+        and entry.offset + (distance - entry.distance) * first_stride >= levels.size() - 1
+    }
+
+    invariant 0 <= offset <= levels.stride(entry.level + index)
+    invariant every done in 0..index { intercepts[done].abs() <= 1 << 59 }
 
     level = entry.level + index
+    proof strides.stride_fits(levels, level)
+    proof strides.strides_halve(levels, level)
+    proof strides.travel_fits(levels, level, distance)
     stride = levels.stride(level)
     whole = levels.whole_places(level)
 
@@ -163,6 +230,7 @@ inline fn go_outward(levels: Levels, entry: Entry, tie: Int, edit intercepts: [I
 
     intercepts[index] = offset - distance * stride
     leap = levels.leap(stride, ahead: offset)
+    proof strides.leap_fits(levels, level, leap.frames - 1)
     distance += leap.frames
     offset = if level < tie {
       halve_to_even(stride - 1 - leap.gap)
@@ -175,11 +243,25 @@ inline fn go_outward(levels: Levels, entry: Entry, tie: Int, edit intercepts: [I
   // left over, so the step up is never a tie.
   for index in past_tie..intercepts.size {
     invariant 0 <= distance <= (index + 2) * (1 << 54) and -(1 << 55) <= offset <= 1 << 55
+    invariant distance <= 2 << (entry.level + index)
+    invariant if index == 0 {
+      (distance, offset) == (entry.distance, entry.offset)
+    } else {
+      distance >= entry.distance
+        and entry.offset + (distance - entry.distance) * first_stride >= levels.size() - 1
+    }
+
+    invariant 0 <= offset <= levels.stride(entry.level + index)
+    invariant every done in 0..index { intercepts[done].abs() <= 1 << 59 }
 
     level = entry.level + index
+    proof strides.stride_fits(levels, level)
+    proof strides.strides_halve(levels, level)
+    proof strides.travel_fits(levels, level, distance)
     stride = levels.stride(level)
     intercepts[index] = offset - distance * stride
     leap = levels.leap(stride, ahead: offset)
+    proof strides.leap_fits(levels, level, leap.frames - 1)
     distance += leap.frames
     offset = (levels.whole_places(level) - leap.gap) >> 1
   }

@@ -9,7 +9,7 @@
 
 part charting
 
-import ./levels { Level, Levels, Places }
+import ./levels as strides { Digits, Level, Levels, Places }
 import ./widths { FractionBits, Width }
 
 const f64_fraction_bits = 52
@@ -28,19 +28,29 @@ pub type Course {
   // The power of two at the bottom of level 0, with the increment's sign. Measured in these, every
   // timer rises, and none of its values on a line is subnormal.
   unit: F64 = 1.0,
-  digits: u64 = 0,
+  digits: Digits = 1 << 63,
   fraction_bits: FractionBits = f64_fraction_bits,
 
   // Where the line that goes outward on level 1 is among the intercepts, or would be.
   first_outward: i8 = 0,
   pub readonly width: Width,
 }
+  claim @origin.abs() <= 1 << 58 and (@first_outward <= 0 or @origin > last_inward_distance)
+  claim @intercepts.all(intercept => intercept.abs() <= 1 << 59)
+
+  // No line has a stride of zero.
+  claim @intercepts.is_empty() or (@first_outward <= @top() and @levels().moves_up_to(@top()))
+
+// The highest level that has a line.
+spec fn Course.top(self) -> Int { @intercepts.size - @first_outward }
 
 // The course of a timer that freezes before it's on any line.
 pub inline fn Course.empty(width: Width) -> Course { Course { width } }
 
 // Returns the value on a frame after the start, if it's on the line that it's likeliest to be on.
 pub inline fn Course.value_on_likely_line(self, frame: Int) -> F64? {
+  proved require 0 <= frame <= 1 << 58
+
   time = frame - @origin
   @value_on_level(@levels().level_after(time.abs()), time)
 }
@@ -48,6 +58,8 @@ pub inline fn Course.value_on_likely_line(self, frame: Int) -> F64? {
 // Returns the value on a frame after the start, if it's on any line. A stride is within a factor of
 // two of the increment, so drift can only make the likely level wrong by one.
 pub fn Course.value_on_any_line(self, frame: Int) -> F64? {
+  proved require 0 <= frame <= 1 << 58
+
   time = frame - @origin
   likely = @levels().level_after(time.abs())
   @value_on_level(likely, time)
@@ -57,11 +69,15 @@ pub fn Course.value_on_any_line(self, frame: Int) -> F64? {
 
 // `time` is the number of frames since the origin.
 inline fn Course.value_on_level(self, level: Int, time: Int) -> F64? {
+  proved require time.abs() <= 1 << 59 and @levels().level_after(time.abs()) <= level + 1
+
   if not 1 <= level < 64 { return none }
 
   side = side_of(time)
   intercept = try @intercepts.get(@line_index(level, side))
   stride = @levels().stride(level)
+  proof strides.likely_level_fits(@levels(), time.abs(), level)
+  proof strides.travel_fits(@levels(), level, time.abs())
   offset = intercept + time.abs() * stride
 
   // Going outward, an offset of up to one stride may be the level's first.
@@ -78,6 +94,9 @@ pub type Passing = on(Int) | soon_after(Int) | on_overflow
 // The limit has to be one that the timer starts short of and ends past. If `is_inclusive`, being
 // equal to it counts as being past it.
 pub inline fn Course.passing(self, limit: F64, is_inclusive: Bool) -> Passing {
+  claim if result is :on(frame) { frame >= 1 }
+  claim if result is :soon_after(frame) { 0 <= frame <= 1 << 60 }
+
   (side, level, offset) = locate(limit / @unit, is_inclusive, @fraction_bits)
   if level < 1 {
     goes_inward = @first_outward > 0
@@ -90,6 +109,7 @@ pub inline fn Course.passing(self, limit: F64, is_inclusive: Bool) -> Passing {
 
   // That many steps from the origin, the line is at its last point on the limit's inner side.
   stride = @levels().stride(level)
+  proof strides.stride_fits(@levels(), level)
   steps = (offset - @intercepts[index]) / stride
   frame = @origin + 1 + (steps ^ side)
 

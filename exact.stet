@@ -13,6 +13,8 @@ const bias_ratio = F64(1 << 50)
 
 // Returns `value - start - count * increment`, rounded once. An infinite value stays as it is.
 pub inline fn excess(value: F64, start: F64, count: Int, increment: F64) -> F64 {
+  proved require start.is_finite() and count >= 0 and increment.is_finite()
+
   split_excess(value, start, count, increment) else plain_excess(value, start, count, increment)
 }
 
@@ -39,12 +41,17 @@ inline fn split_excess(value: F64, start: F64, count: Int, increment: F64) -> F6
 
 // This is `simd` only because that keeps it from being inlined, which would slow the common case.
 simd fn plain_excess(value: F64, start: F64, count: Int, increment: F64) -> F64 {
+  proved require start.is_finite() and count >= 0 and increment.is_finite()
+
   if not value.is_finite() { return value }
+  proof negation_is_finite(start)
+  proof negation_is_finite(increment)
   sum([times(1, value), times(1, -start), times(count, -increment)])
 }
 
 // The number `digits * 2^exponent`, whose digits take up at most `bits` bits.
 pub type Term { digits: i128, bits: Int, exponent: Int }
+  claim 0 <= @bits <= 116 and @digits.abs() < 1 << @bits and min_exponent <= @exponent < 1024
 
 // Returns `count * value`, with no rounding.
 pub fn times(count: Int, value: F64) -> Term {
@@ -54,6 +61,7 @@ pub fn times(count: Int, value: F64) -> Term {
   magnitude = Int(value.abs().bits())
   scale = max((magnitude >> fraction_bits) - 1, 0)
   significand = magnitude - (scale << fraction_bits)
+  proof product_fits(count, significand)
   Term {
     digits: i128(count) * if value < 0.0 { -significand } else { significand },
     bits: count.bit_width() + significand.bit_width(),
@@ -67,15 +75,20 @@ pub fn sum(terms: [Term; 3]) -> F64 { narrow_sum(terms) else wide_sum(terms) }
 // Adds without allocating, or returns none if the terms don't line up within an i128.
 fn narrow_sum(terms: [Term; 3]) -> F64? {
   var lowest = Int.max_value()
-  for term in terms {
+  for at, term in terms {
+    invariant every done in 0..at { terms[done].digits == 0 or lowest <= terms[done].exponent }
+
     if term.digits != 0 { lowest = min(lowest, term.exponent) }
   }
 
   var total = i128(0)
-  for term in terms {
+  for at, term in terms {
+    invariant total.abs() <= at * (1 << narrow_bits)
+
     if term.digits == 0 { continue }
     shift = term.exponent - lowest
     if term.bits + shift > narrow_bits { return none }
+    proof shift_fits(term.digits, term.bits, shift)
     total += term.digits << shift
   }
 
@@ -92,3 +105,30 @@ fn wide_sum(terms: [Term; 3]) -> F64 {
   overflow = if total.negative { -F64.infinity() } else { F64.infinity() }
   total.divide_to_float(Integer.from_int(1).shl(-min_exponent)) else overflow
 }
+
+proof fn product_fits(count: Int, significand: Int) {
+  require 0 <= count <= Int.max_value() and 0 <= significand < 1 << 53
+
+  claim 0 <= count * significand < 1 << (count.bit_width() + significand.bit_width())
+
+  shift_of_sum(count.bit_width(), significand.bit_width())
+  product_grows(
+    count,
+    significand,
+    (1 << count.bit_width()) - 1,
+    (1 << significand.bit_width()) - 1,
+  )
+}
+
+proof fn shift_fits(digits: Int, bits: Int, shift: Int) {
+  require 0 <= bits, 0 <= shift, bits + shift <= narrow_bits, digits.abs() < 1 << bits
+
+  claim (digits << shift).abs() <= 1 << narrow_bits
+
+  shift_of_sum(bits, shift)
+  mul_monotonic(digits.abs(), 1 << bits, 1 << shift)
+  shift_of_sum(bits + shift, narrow_bits - bits - shift)
+  mul_monotonic(1, 1 << (narrow_bits - bits - shift), 1 << (bits + shift))
+}
+
+proof fn negation_is_finite(number: F64) { claim (-number).is_finite() == number.is_finite() }

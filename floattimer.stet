@@ -5,6 +5,8 @@
 
 pub module
 
+must only panic explicitly
+
 import ./course { Chart, Course }
 import ./exact
 import ./thresholds { Bar }
@@ -47,6 +49,7 @@ pub type Timer {
   start: F64,
   course: Course,
 }
+  claim @freeze.frame <= 1 << 58 and @given_start.is_finite() and @given_increment.is_finite()
 
 // Follows a timer until it freezes, which takes one leap for each power of two that it passes.
 // The start and the increment are first rounded to the width, as storing them in the game would.
@@ -91,6 +94,8 @@ pub inline fn Timer.value_after(self, frames: Frames) -> F64 {
 
 // Goes back to the nearest frame that's on a line, and runs the real loop from there.
 fn Timer.value_by_adding(self, frames: Frames) -> F64 {
+  proved require frames < @freeze.frame
+
   (known, known_value) = @last_known_value(frames)
   var value = known_value
   for _ in known..frames { value = @next(value) }
@@ -98,6 +103,7 @@ fn Timer.value_by_adding(self, frames: Frames) -> F64 {
 }
 
 fn Timer.last_known_value(self, frames: Frames) -> (Frames, F64) {
+  proved require frames < @freeze.frame
   claim frames - most_additions <= result.0 <= frames
 
   for back in 0..most_additions {
@@ -169,6 +175,8 @@ pub fn Timer.crossing(self, threshold: Threshold) -> Crossing fails InputError {
 // Runs the real loop, from a frame that's no later than the crossing. It's `simd` only because that
 // keeps it from being inlined, which would make `crossing` too large to inline in its callers.
 simd fn Timer.crossing_by_adding(self, threshold: Threshold, from: Frames) -> Frames {
+  proved require from <= 1 << 60
+
   var value = @value_after(from)
   for frame in from..from + most_additions {
     if threshold.is_met_by(value) { return frame }

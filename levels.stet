@@ -5,6 +5,8 @@
 // above the level's power of two. Each frame moves a timer by the level's stride, which is the
 // increment rounded to whole places. stretches.stet says why.
 
+part proofs/strides
+
 import ./widths { FractionBits }
 
 pub type Level = Int where 0 <= it < 64
@@ -12,8 +14,10 @@ pub type Level = Int where 0 <= it < 64
 // A distance within a level, or the length of a stride.
 pub type Places = Int where 0 <= it <= 1 << 53
 
-// `digits` is the increment's significand from the top bit down, as `Levels.new` adjusts it.
-pub data Levels { digits: u64, fraction_bits: FractionBits }
+// The increment's significand from the top bit down, as `Levels.new` adjusts it.
+pub type Digits = u64 where it >= (1 << 63) - 1
+
+pub data Levels { digits: Digits, fraction_bits: FractionBits }
 
 // Strides round halves up, and the increment ends in a half on just one level. If it should round
 // down there, to an even stride, then taking a hair off it does that and changes no other stride.
@@ -50,7 +54,11 @@ pub data Leap { frames: Int, gap: Int }
 // The division is of the whole level, and not of what's left of it. That way it doesn't wait for
 // the level before, and the processor works on several at once.
 pub inline fn Levels.leap(self, stride: Places, ahead: Int) -> Leap {
-  require ahead <= stride
+  proved require stride >= 1 and 0 <= ahead <= stride
+
+  // It takes every step that stays on the level, and no more.
+  claim ahead + (result.frames - 1) * stride == @size() - 1 - result.gap
+  claim 0 <= result.gap < stride and 0 <= result.frames <= @size()
 
   (steps, spare) = @divide_level(stride)
   gap = spare - ahead
@@ -61,9 +69,13 @@ pub inline fn Levels.leap(self, stride: Places, ahead: Int) -> Leap {
 // Divides the distance from a level's first float to its last. The highest ten levels of every
 // timer have short strides, which a table divides by faster than the processor does.
 inline fn Levels.divide_level(self, stride: Places) -> (Places, Places) {
+  proved require stride >= 1
+  claim result.0 * stride + result.1 == @size() - 1 and result.1 < stride
+
   length = @size() - 1
   if stride >= short_strides { return (length / stride, length % stride) }
 
+  proof table_divides(stride, @fraction_bits)
   steps = steps_in_f64_level[stride] >> (52 - @fraction_bits)
   (steps, length - steps * stride)
 }

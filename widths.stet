@@ -9,6 +9,8 @@ pub type Width = f16 | f32 | f64
 // Returns the nearest float of this width, with ties going to the even one. A number that's too
 // large gives an infinity.
 pub fn Width.round(self, number: F64) -> F64 {
+  claim if result.is_finite() { number.is_finite() }
+
   match self {
     :f16 => round_to_f16(number)
     :f32 => F64(F32(number))
