@@ -1,0 +1,52 @@
+// If any part of the assumption were false, the claims that rest on it would say nothing. A spec
+// function can only be run by a tested claim, so the tests call this.
+
+import random
+import ./plain { Loop, awkward_loops }
+
+fn try_on(width: Width, a: F64, b: F64, c: F64, count: Int, low: Size, high: Size) -> Bool {
+  tested claim stores_right(width, c)
+  tested claim adds_right(width, a, b)
+  tested claim calculates_right(a, b, c)
+  tested claim divides_right(a, b)
+  tested claim converts_right(count)
+  tested claim estimates_right(a, b, low, high)
+
+  true
+}
+
+test "any F64s follow the standard" (width: Width, a: F64, b: F64, c: F64, count: Int, low: Size) {
+  expect try_on(width, a, b, c, count, low, high: 1 << 56)
+}
+
+fn awkward_loop(seed: u64) -> Loop {
+  games = awkward_loops(seed)
+  games[Int(seed % u64(games.size))]
+}
+
+test "awkward floats of each width follow the standard" (seed: u64) {
+  var rng = random.new(seed)
+  Loop { start, increment, width } = awkward_loop(seed)
+  count = Int.wrap(rng.next()) >> rng.below(64)
+  high = 1 << rng.below(57)
+  expect try_on(width, start, increment, start + increment, count, rng.below(high), high)
+}
+
+test "scaling by a power of two or a count follows the standard" (seed: u64) {
+  var rng = random.new(seed)
+  Loop { start, increment, width } = awkward_loop(seed)
+  count = rng.below(1 << rng.below(54))
+  power = (1.0).ldexp(rng.below(2098) - 1074).copysign(increment)
+  expect try_on(width, start, power, increment, count, 0, 1 << 56)
+  expect try_on(width, F64(count), increment, start, count, 0, 1 << 56)
+}
+
+test "zeros, subnormals and the ends of each range follow the standard" {
+  edges = [0.0, 5e-324, F64.smallest_normal(), 6e-8, 1.0, 65_504.0, F64.max_value(), F64.infinity()]
+  width = each(Width.all)
+  a = each(1.0, -1.0) * width.round(edges[each(0..edges.size)])
+  for edge in edges {
+    expect try_on(width, a, width.round(edge), edge, Int.max_value(), 0, 2)
+    expect try_on(width, a, width.round(-edge), -edge, Int.min_value(), 1, 2)
+  }
+}
