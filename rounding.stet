@@ -7,6 +7,7 @@ part proofs/rounding
 
 pub spec fn two_to(exponent: Int) -> Int {
   opaque
+
   claim result >= 1
 
   1 << max(exponent, 0)
@@ -15,6 +16,7 @@ pub spec fn two_to(exponent: Int) -> Int {
 // The distance between the floats around a magnitude.
 spec fn place_of(magnitude: Int, size: Int) -> Int {
   opaque
+
   require size >= 1
   claim result >= 1
 
@@ -24,6 +26,7 @@ spec fn place_of(magnitude: Int, size: Int) -> Int {
 // The nearest whole number of places, or the even one if two are as near.
 pub spec fn nearest_count(magnitude: Int, place: Int) -> Int {
   opaque
+
   require magnitude >= 0, place >= 1
 
   count = magnitude / place
@@ -34,6 +37,7 @@ pub spec fn nearest_count(magnitude: Int, place: Int) -> Int {
 // The nearest float, if there were no limit on exponents.
 pub spec fn rounded(number: Int, size: Int) -> Int {
   opaque
+
   require size >= 1
 
   place = place_of(number.abs(), size)

@@ -4,6 +4,7 @@ part of rounding
 
 pub spec fn is_power(number: Int) -> Bool {
   opaque
+
   claim if result { number >= 1 }
 
   number == 1 or (number > 1 and number % 2 == 0 and is_power(number / 2))
@@ -136,6 +137,7 @@ pub spec fn is_nearest(count: Int, place: Int, number: Int) -> Bool {
 proof fn place_fits(magnitude: Int, size: Int) {
   require is_size(size), magnitude >= 0
   decreases magnitude
+
   spec place = place_of(magnitude, size)
 
   claim has_place(magnitude, place, size) and magnitude < 2 * size * place
@@ -160,6 +162,7 @@ pub spec fn count_in(number: Int, size: Int) -> Int {
 
 pub proof fn rounding_is_nearest(number: Int, size: Int) {
   require is_size(size)
+
   spec place = spacing(number, size)
   spec count = count_in(number, size)
 
@@ -268,6 +271,7 @@ pub proof fn rounding_is_symmetric(number: Int, size: Int) {
 // No float is nearer, and the error is at most the distance from the result to any other float.
 pub proof fn no_float_is_nearer(number: Int, float: Int, size: Int) {
   require is_size(size), rounded(float, size) == float
+
   spec error = (rounded(number, size) - number).abs()
 
   claim error <= (float - number).abs()
