@@ -7,9 +7,14 @@
 // The few frames below level 1 have no line, and a tie can put a level's first frame off its line.
 // The caller reaches those by real additions, from a frame shortly before.
 
-part charting
+part charting, proofs/units
 
+import ./games { Game }
 import ./levels as strides { Digits, Level, Levels, Places }
+import ./proofs/floats
+import ./proofs/model as models { Model }
+import ./rounding { two_to }
+import ./standard { exact, one, range_of, size_of }
 import ./widths { FractionBits, Width }
 
 const f64_fraction_bits = 52

@@ -71,7 +71,7 @@ pub proof fn magnitude_fits(bits: Int) {
   scaling_keeps_order((1 << 52) + fraction, 1 << 53, two_to(field + 51))
 }
 
-proof fn magnitudes_rise(low: Int, high: Int) {
+pub proof fn magnitudes_rise(low: Int, high: Int) {
   require 0 <= low < high <= 2047 << 52
   claim magnitude(low) < magnitude(high)
 
