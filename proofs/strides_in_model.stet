@@ -125,7 +125,7 @@ proof fn quarters_fit(model: Model, level: Int) {
 }
 
 // A sum compares with a half of a place as its quarters do.
-proof fn sum_compares(model: Model, level: Int, places: Int, halves: Int) {
+pub proof fn sum_compares(model: Model, level: Int, places: Int, halves: Int) {
   require model.is_valid(), 0 <= level < 60
 
   spec quarters = 4 * places + model.quarters(level)
