@@ -10,10 +10,16 @@ const last_inward_distance = 2
 pub data Chart { course: Course, frame: Int, value: F64 }
 
 // Charts a timer from `second`, its value on frame 1. Both numbers have to be floats of the width.
-pub fn chart(second: F64, increment: F64, width: Width) -> Chart {
-  claim 1 <= result.frame <= 1 << 58
+pub fn chart(second: F64, increment: F64, width: Width, game: ProofOnly<Game>) -> Chart {
+  spec applies = is_charting(game, second, increment, width)
+  spec model = model_of(game)
+
+  claim 1 <= result.frame <= 1 << 58 and result.course.width == width
+  claim if applies { game.freezes(result.frame, result.value) }
+  claim if applies { result.course.describes(game, result.frame) }
 
   if increment == 0.0 {
+    proof if applies { games.zero_freezes(game) }
     return Chart { course: Course.empty(width), frame: 1, value: second }
   }
 
@@ -27,20 +33,31 @@ pub fn chart(second: F64, increment: F64, width: Width) -> Chart {
   top = min(fraction_bits + Int(tie <= fraction_bits), widths.max_exponent(width) - exponent(unit))
 
   proof strides.tie_has_even_stride(significand, fraction_bits)
+  proof if applies { top_is_right(game, tie, top) }
 
-  (frame, value) = leave_zero(second, increment, unit, width)
+  (frame, value) = leave_zero(second, increment, unit, width, game, proof_only(top))
   (side, level, offset) = locate(value / unit, is_inclusive: false, fraction_bits)
+  proof if level <= top { strides.stride_fits(levels, level) }
+  proof if applies { start_is_right(game, model, unit, top, frame) }
   if level > top { return Chart { course: Course.empty(width), frame, value } }
 
   first_outward = if side < 0 { level } else { 1 - level }
   var intercepts = List.filled(first_outward + top, 0)
   (origin, entry) = if side < 0 {
     // The outward lines aren't known yet, so their room serves as scratch space.
-    (frames, last) = go_inward(levels, offset, edit intercepts[..level], edit intercepts[level..])
-    (frame + frames + last_inward_distance, cross_zero(levels, last))
+    (frames, last) = go_inward(
+      levels,
+      offset,
+      edit intercepts[..level],
+      edit intercepts[level..],
+      proof_only(model),
+    )
+    (
+      frame + frames + last_inward_distance,
+      cross_zero(levels, last, proof_only(model), proof_only(1 + frames)),
+    )
   } else {
     stride = levels.stride(level)
-    proof strides.stride_fits(levels, level)
     proof strides.leap_fits(levels, level, offset / stride)
 
     // This is an estimate. Any origin gives the same lines, and a good one finds them sooner.
@@ -51,7 +68,26 @@ pub fn chart(second: F64, increment: F64, width: Width) -> Chart {
     )
   }
 
-  distance = go_outward(levels, entry, tie, edit intercepts[max(first_outward, 0)..])
+  prove if applies { starts_right(model, origin, first_outward) }
+  distance = go_outward(
+    levels,
+    entry,
+    tie,
+    edit intercepts[max(first_outward, 0)..],
+    proof_only(model),
+    proof_only(origin),
+  )
+  prove if applies {
+    every index, intercept in intercepts {
+      is_line(model, origin, index - first_outward, intercept)
+    }
+  }
+
+  proof if applies {
+    final_value_is_right(game, unit, top)
+    ends.freezes_at_top(game, model, top, origin + distance, width.round(unit * F64(2 << top)))
+  }
+
   proof if side >= 0 {
     scaling_keeps_order(
       distance - entry.distance,
@@ -79,11 +115,31 @@ pub fn chart(second: F64, increment: F64, width: Width) -> Chart {
 
 // A start near zero may have finer bits than the increment, so it leaves by real additions. Each
 // gains at least a unit. Returns the first frame that's on level 1 or above, and its value.
-inline fn leave_zero(second: F64, increment: F64, unit: F64, width: Width) -> (Int, F64) {
+inline fn leave_zero(
+  second: F64,
+  increment: F64,
+  unit: F64,
+  width: Width,
+  game: ProofOnly<Game>,
+  top: ProofOnly<Int>,
+) -> (Int, F64) {
+  spec model = model_of(game)
+  spec applies = is_charting(game, second, increment, width)
+    and has_unit(game, model, unit)
+    and ends.is_top(game, model, top)
+
   claim 1 <= result.0 <= 5 and not -2.0 <= result.1 / unit < 2.0
+  claim if applies { is_leaving_zero(game, model, result.0, result.1) }
 
   var value = second
   for frame in 1..6 {
+    invariant if applies { is_leaving_zero(game, model, frame, value) }
+
+    proof if applies {
+      frame_is_located(game, model, unit, top, frame)
+      games.frame_adds(game, frame)
+    }
+
     if not -2.0 <= value / unit < 2.0 { return (frame, value) }
     value = widths.add(width, value, increment)
   }
@@ -122,16 +178,31 @@ inline fn go_inward(
   room: Places,
   edit intercepts: [Int],
   edit last_frames: [Int],
+  model: ProofOnly<Model>,
 ) -> (Int, Places) {
+  spec first = (old intercepts).size
+  spec applies = has_levels(model, levels) and inward.enters(model, first, 1, room + 1)
+
   require 1 <= intercepts.size <= 53, intercepts.size <= last_frames.size
   proved require levels.moves_up_to(intercepts.size) and room < levels.size()
   claim 0 <= result.0 <= 1 << 55 and 1 <= result.1 <= levels.stride(1)
   claim intercepts.all(intercept => intercept.abs() <= 1 << 59)
+  claim if applies { inward.leaves(model, 1, 1 + result.0, result.1) }
+  claim if applies {
+    every index, intercept in intercepts {
+      inward.is_line(model, first - index, 1 + result.0 + last_inward_distance, intercept)
+    }
+  }
 
   count = intercepts.size
   proof strides.stride_fits(levels, count)
   proof strides.leap_fits(levels, count, room / levels.stride(count))
   var frame = room / levels.stride(count), gap = room % levels.stride(count)
+  proof if applies {
+    models.stride_is_rounded_increment(model, count)
+    inward.leap_is_right(model, count, 1, room + 1, frame)
+  }
+
   (intercepts[0], last_frames[0]) = (gap + 1, frame)
   for index in 1..count {
     invariant 0 <= frame <= index * (1 << 54) and -(1 << 54) <= gap <= 1 << 54
@@ -143,12 +214,26 @@ inline fn go_inward(
         and frame + (2 << (count - index)) <= last_frames[done] + (2 << (count - done))
     }
 
+    invariant if applies { inward.leaves(model, count - index + 1, 1 + frame, gap + 1) }
+    invariant if applies {
+      every done in 0..index {
+        inward.is_line(model, count - done, 1 + last_frames[done], intercepts[done])
+      }
+    }
+
     // The step down is a stride of the lower level, whose places are half as long. If that falls
     // short of the power of two, the real sum is rounded to it.
     stride = levels.stride(count - index)
     proof strides.stride_fits(levels, count - index)
     leap = levels.leap(stride, ahead: max(stride - 2 * (gap + 1), 0))
     proof strides.leap_fits(levels, count - index, leap.frames - 1)
+    proof if applies {
+      offset = model.size() - max(stride - 2 * (gap + 1), 0)
+      models.stride_is_rounded_increment(model, count - index)
+      inward.enters_level_below(model, count - index, 1 + frame, gap + 1)
+      inward.leap_is_right(model, count - index, 2 + frame, offset, leap.frames - 1)
+    }
+
     (frame, gap) = (frame + leap.frames, leap.gap)
     (intercepts[index], last_frames[index]) = (gap + 1, frame)
   }
@@ -159,6 +244,16 @@ inline fn go_inward(
   for index in 0..count {
     invariant every done in 0..index { intercepts[done].abs() <= 1 << 59 }
     invariant every left in index..count { intercepts[left] == lasts[left] }
+    invariant if applies {
+      every done in 0..index {
+        inward.is_line(model, count - done, 1 + origin, intercepts[done])
+      }
+    }
+
+    proof if applies {
+      models.stride_is_rounded_increment(model, count - index)
+      inward.line_extends(model, count - index, 1 + last_frames[index], lasts[index], 1 + origin)
+    }
 
     proof strides.travel_fits(levels, count - index, origin - last_frames[index])
     intercepts[index] -= (origin - last_frames[index]) * levels.stride(count - index)
@@ -171,15 +266,34 @@ inline fn go_inward(
 type Entry { level: Level, distance: Int, offset: Places }
 
 // Goes from the last inward offset on level 1 to the first outward one. Every sum on the way is a
-// whole number of level 0's places, so only the last is rounded.
-inline fn cross_zero(levels: Levels, offset: Places) -> Entry {
+// whole number of level 0's places. The first may be rounded by one, but never so as to change the
+// rounding of the last, and the others are exact.
+inline fn cross_zero(
+  levels: Levels,
+  offset: Places,
+  model: ProofOnly<Model>,
+  frame: ProofOnly<Int>,
+) -> Entry {
+  spec applies = has_levels(model, levels) and inward.leaves(model, 1, frame, offset)
+  spec origin = frame + last_inward_distance
+
   proved require 1 <= offset <= levels.stride(1)
   claim result.level == 1 and 0 <= result.distance <= 4 and result.offset <= levels.stride(1)
+  claim if applies {
+    outward.enters(model, 1, origin + result.distance, result.offset)
+  }
+
+  claim if applies { model.at(frame) < -model.floor(1) <= model.at(frame + 1) }
 
   stride = levels.stride(0)
   proof strides.stride_fits(levels, 0)
   proof strides.strides_halve(levels, 0)
   room = 2 * (levels.size() + offset) + 2 * levels.size() - 1
+  proof if applies {
+    models.stride_is_rounded_increment(model, 0)
+    inward.crosses_zero(model, frame, offset, room / stride, stride - 1 - room % stride)
+  }
+
   Entry {
     level: 1,
     distance: room / stride + 1 - last_inward_distance,
@@ -189,37 +303,54 @@ inline fn cross_zero(levels: Levels, offset: Places) -> Entry {
 
 // Finds the outward lines, with one intercept for each level from the entry's up. Returns how many
 // frames after the origin the timer leaves the last.
-inline fn go_outward(levels: Levels, entry: Entry, tie: Int, edit intercepts: [Int]) -> Int {
+inline fn go_outward(
+  levels: Levels,
+  entry: Entry,
+  tie: Int,
+  edit intercepts: [Int],
+  model: ProofOnly<Model>,
+  origin: ProofOnly<Int>,
+) -> Int {
   spec top = entry.level + (old intercepts).size - 1
-  spec first_stride = levels.stride(entry.level)
+  spec applies = has_levels(model, levels)
+    and model.tie() == tie
+    and outward.enters(model, entry.level, origin + entry.distance, entry.offset)
 
   require entry.level + intercepts.size <= 54, 0 <= entry.distance <= 1 << 55
   proved require 1 <= entry.level <= top and levels.moves_up_to(top)
   proved require entry.distance <= 2 << entry.level and entry.offset <= levels.stride(entry.level)
   proved require -64 <= tie <= 53 and (tie < 0 or levels.stride(tie) % 2 == 0)
-  claim entry.distance <= result <= 1 << 55
-  claim entry.offset + (result - entry.distance) * first_stride >= levels.size() - 1
+  claim result <= 1 << 55 and is_past_first_level(levels, entry, result)
   claim intercepts.all(intercept => intercept.abs() <= 1 << 59)
+  claim if applies { outward.reaches(model, top + 1, origin + result) }
+  claim if applies {
+    every index, intercept in intercepts {
+      outward.is_line(model, entry.level + index, origin, intercept)
+    }
+  }
 
   var distance = entry.distance, offset = Int(entry.offset)
   past_tie = (tie + 1 - entry.level).clamp(0, intercepts.size)
   for index in 0..past_tie {
     invariant 0 <= distance <= (index + 2) * (1 << 54) and -(1 << 55) <= offset <= 1 << 55
-    invariant distance <= 2 << (entry.level + index)
-    invariant if index == 0 {
-      (distance, offset) == (entry.distance, entry.offset)
-    } else {
-      distance >= entry.distance
-        and entry.offset + (distance - entry.distance) * first_stride >= levels.size() - 1
+    invariant is_in_bounds(levels, entry, entry.level + index, distance, offset)
+    invariant every done in 0..index { intercepts[done].abs() <= 1 << 59 }
+    invariant if applies {
+      has_come_to(model, entry, entry.level + index, origin + distance, offset)
     }
 
-    invariant 0 <= offset <= levels.stride(entry.level + index)
-    invariant every done in 0..index { intercepts[done].abs() <= 1 << 59 }
+    invariant if applies {
+      every done in 0..index {
+        outward.is_line(model, entry.level + done, origin, intercepts[done])
+      }
+    }
 
     level = entry.level + index
-    proof strides.stride_fits(levels, level)
-    proof strides.strides_halve(levels, level)
-    proof strides.travel_fits(levels, level, distance)
+    proof level_fits(levels, level, distance)
+    proof if applies {
+      outward.tie_is_joined(model, level, origin + distance, offset)
+    }
+
     stride = levels.stride(level)
     whole = levels.whole_places(level)
 
@@ -231,6 +362,11 @@ inline fn go_outward(levels: Levels, entry: Entry, tie: Int, edit intercepts: [I
     intercepts[index] = offset - distance * stride
     leap = levels.leap(stride, ahead: offset)
     proof strides.leap_fits(levels, level, leap.frames - 1)
+    proof if applies {
+      models.stride_is_rounded_increment(model, level)
+      outward.leap_is_right(model, level, origin, distance, offset, leap.frames, leap.gap)
+    }
+
     distance += leap.frames
     offset = if level < tie {
       halve_to_even(stride - 1 - leap.gap)
@@ -243,25 +379,29 @@ inline fn go_outward(levels: Levels, entry: Entry, tie: Int, edit intercepts: [I
   // left over, so the step up is never a tie.
   for index in past_tie..intercepts.size {
     invariant 0 <= distance <= (index + 2) * (1 << 54) and -(1 << 55) <= offset <= 1 << 55
-    invariant distance <= 2 << (entry.level + index)
-    invariant if index == 0 {
-      (distance, offset) == (entry.distance, entry.offset)
-    } else {
-      distance >= entry.distance
-        and entry.offset + (distance - entry.distance) * first_stride >= levels.size() - 1
+    invariant is_in_bounds(levels, entry, entry.level + index, distance, offset)
+    invariant every done in 0..index { intercepts[done].abs() <= 1 << 59 }
+    invariant if applies {
+      has_come_to(model, entry, entry.level + index, origin + distance, offset)
     }
 
-    invariant 0 <= offset <= levels.stride(entry.level + index)
-    invariant every done in 0..index { intercepts[done].abs() <= 1 << 59 }
+    invariant if applies {
+      every done in 0..index {
+        outward.is_line(model, entry.level + done, origin, intercepts[done])
+      }
+    }
 
     level = entry.level + index
-    proof strides.stride_fits(levels, level)
-    proof strides.strides_halve(levels, level)
-    proof strides.travel_fits(levels, level, distance)
+    proof level_fits(levels, level, distance)
     stride = levels.stride(level)
     intercepts[index] = offset - distance * stride
     leap = levels.leap(stride, ahead: offset)
     proof strides.leap_fits(levels, level, leap.frames - 1)
+    proof if applies {
+      models.stride_is_rounded_increment(model, level)
+      outward.leap_is_right(model, level, origin, distance, offset, leap.frames, leap.gap)
+    }
+
     distance += leap.frames
     offset = (levels.whole_places(level) - leap.gap) >> 1
   }

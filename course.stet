@@ -7,14 +7,17 @@
 // The few frames below level 1 have no line, and a tie can put a level's first frame off its line.
 // The caller reaches those by real additions, from a frame shortly before.
 
-part charting, proofs/units
+part charting, proofs/charts, proofs/units
 
 import ./games { Game }
 import ./levels as strides { Digits, Level, Levels, Places }
+import ./proofs/ends
 import ./proofs/floats
+import ./proofs/inward
 import ./proofs/model as models { Model }
+import ./proofs/outward
 import ./rounding { two_to }
-import ./standard { exact, one, range_of, size_of }
+import ./standard { exact, least_of, one, range_of, size_of }
 import ./widths { FractionBits, Width }
 
 const f64_fraction_bits = 52

@@ -5,7 +5,8 @@ import ./plain { Loop, awkward_loops }
 const most_additions = 16
 
 fn course_of(game: Loop) -> Course {
-  chart(game.next(game.start), game.increment, game.width).course
+  Loop { start, increment, width } = game
+  chart(game.next(start), increment, width, proof_only(Game { start, increment, width })).course
 }
 
 // A timer passes at most 56 binades on each side of zero.

@@ -9,6 +9,7 @@ must only panic explicitly
 
 import ./course { Chart, Course }
 import ./exact
+import ./games { Game }
 import ./thresholds { Bar }
 import ./widths
 
@@ -63,11 +64,12 @@ pub fn Timer.new(start: F64, increment: F64, width: Width) -> Timer fails InputE
   if not stored_start.is_finite() { fail :start_not_finite }
   if not stored_increment.is_finite() { fail :increment_not_finite }
 
+  spec game = Game { start: stored_start, increment: stored_increment, width }
   second = widths.add(width, stored_start, stored_increment)
   chart = if second.bits() == stored_start.bits() {
     Chart { course: Course.empty(width), frame: 0, value: second }
   } else {
-    course.chart(second, stored_increment, width)
+    course.chart(second, stored_increment, width, proof_only(game))
   }
 
   Timer {
