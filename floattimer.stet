@@ -10,6 +10,7 @@ must only panic explicitly
 import ./course { Chart, Course }
 import ./exact
 import ./games { Game }
+import ./standard { floats_are_standard }
 import ./thresholds { Bar }
 import ./widths
 
@@ -51,11 +52,26 @@ pub type Timer {
   course: Course,
 }
   claim @freeze.frame <= 1 << 58 and @given_start.is_finite() and @given_increment.is_finite()
+  claim if floats_are_standard() { @is_charted() }
+
+// The frame-by-frame loop that a timer stands for.
+internal spec fn Timer.game(self) -> Game {
+  Game { start: @start, increment: @course.width.round(@given_increment), width: @course.width }
+}
+
+spec fn Timer.is_charted(self) -> Bool {
+  @game().is_sound()
+    and @game().freezes(@freeze.frame, @freeze.value)
+    and @course.describes(@game(), @freeze.frame)
+}
 
 // Follows a timer until it freezes, which takes one leap for each power of two that it passes.
 // The start and the increment are first rounded to the width, as storing them in the game would.
 pub fn Timer.new(start: F64, increment: F64, width: Width) -> Timer fails InputError {
+  spec game = Game { start: width.round(start), increment: width.round(increment), width }
+
   claim fails == not (width.round(start).is_finite() and width.round(increment).is_finite())
+  claim if succeeds { identical(result.game(), game) }
   claim terminates
   claim widths.add.calls.size <= 6
 
@@ -64,7 +80,8 @@ pub fn Timer.new(start: F64, increment: F64, width: Width) -> Timer fails InputE
   if not stored_start.is_finite() { fail :start_not_finite }
   if not stored_increment.is_finite() { fail :increment_not_finite }
 
-  spec game = Game { start: stored_start, increment: stored_increment, width }
+  proof if floats_are_standard() { games.stored_game_is_sound(start, increment, width) }
+  proof games.frame_adds(game, 0)
   second = widths.add(width, stored_start, stored_increment)
   chart = if second.bits() == stored_start.bits() {
     Chart { course: Course.empty(width), frame: 0, value: second }
@@ -84,12 +101,21 @@ pub fn Timer.new(start: F64, increment: F64, width: Width) -> Timer fails InputE
 // Returns what the timer holds after this many additions. Converting it to the timer's own width,
 // as in `F32(value)`, loses nothing.
 pub inline fn Timer.value_after(self, frames: Frames) -> F64 {
+  claim if floats_are_standard() { identical(result, @game().at(frames)) }
   claim terminates
   claim widths.add.calls.size <= 64
   claim never allocates
 
+  proof games.frame_adds(@game(), 0)
   if frames == 0 { return @start }
-  if frames >= @freeze.frame { return @freeze.value }
+  if frames >= @freeze.frame {
+    proof if floats_are_standard() { games.stays_frozen(@game(), @freeze.frame, frames) }
+    return @freeze.value
+  }
+
+  proof if floats_are_standard() {
+    course.lines_give_value(@course, @game(), @freeze.frame, frames)
+  }
 
   @course.value_on_likely_line(frames) else @value_by_adding(frames)
 }
@@ -97,20 +123,34 @@ pub inline fn Timer.value_after(self, frames: Frames) -> F64 {
 // Goes back to the nearest frame that's on a line, and runs the real loop from there.
 fn Timer.value_by_adding(self, frames: Frames) -> F64 {
   proved require frames < @freeze.frame
+  claim if floats_are_standard() { identical(result, @game().at(frames)) }
 
   (known, known_value) = @last_known_value(frames)
   var value = known_value
-  for _ in known..frames { value = @next(value) }
+  for frame in known..frames {
+    invariant if floats_are_standard() { identical(value, @game().at(frame)) }
+
+    proof games.frame_adds(@game(), frame)
+    value = @next(value)
+  }
+
   value
 }
 
 fn Timer.last_known_value(self, frames: Frames) -> (Frames, F64) {
   proved require frames < @freeze.frame
   claim frames - most_additions <= result.0 <= frames
+  claim if floats_are_standard() { identical(result.1, @game().at(result.0)) }
 
+  proof games.frame_adds(@game(), 0)
   for back in 0..most_additions {
     frame = frames - back
     if frame <= 0 { return (0, @start) }
+
+    proof if floats_are_standard() {
+      course.lines_give_value(@course, @game(), @freeze.frame, frame)
+    }
+
     if @course.value_on_any_line(frame) is some(value) { return (frame, value) }
   }
 

@@ -8,6 +8,20 @@ pub spec fn Game.is_sound(self) -> Bool {
   floats_are_standard() and is_float(@start, @width) and is_float(@increment, @width)
 }
 
+pub proof fn stored_game_is_sound(start: F64, increment: F64, width: Width) {
+  spec game = Game { start: width.round(start), increment: width.round(increment), width }
+
+  require floats_are_standard(), game.start.is_finite(), game.increment.is_finite()
+
+  claim game.is_sound()
+
+  unfold game.is_sound()
+  floats.storing(width, start)
+  floats.storing(width, increment)
+  unfold standard.stores_right(width, start)
+  unfold standard.stores_right(width, increment)
+}
+
 // A float's exact value, measured in the direction that the timer moves.
 pub spec fn Game.height(self, float: F64) -> Int {
   if @increment < 0.0 { -exact(float) } else { exact(float) }

@@ -15,7 +15,7 @@ pub spec fn fits(model: Model, level: Int, offset: Int, number: Int) -> Bool {
 pub spec fn is_line(model: Model, level: Int, origin: Int, intercept: Int) -> Bool {
   opaque
 
-  every frame in 1..horizon {
+  intercept <= model.stride(level) and every frame in 1..horizon {
     fits(model, level, intercept + (origin - frame) * model.stride(level), model.at(frame))
   }
 }
@@ -141,6 +141,7 @@ pub proof fn leap_is_right(model: Model, level: Int, entry: Int, offset: Int, co
 pub proof fn line_gives(model: Model, level: Int, origin: Int, intercept: Int, frame: Int) {
   require is_line(model, level, origin, intercept), 1 <= frame < horizon
   claim fits(model, level, intercept + (origin - frame) * model.stride(level), model.at(frame))
+  claim intercept <= model.stride(level)
 
   unfold is_line(model, level, origin, intercept)
 }
@@ -149,10 +150,12 @@ pub proof fn line_extends(model: Model, level: Int, last: Int, offset: Int, orig
   spec stride = model.stride(level)
   spec intercept = offset - (origin - last) * stride
 
-  require is_line(model, level, last, offset)
+  require is_line(model, level, last, offset), last <= origin
 
   claim is_line(model, level, origin, intercept)
 
+  line_gives(model, level, last, offset, 1)
+  mul_nonnegative(origin - last, stride)
   unfold is_line(model, level, origin, intercept)
   prove every frame in 1..horizon {
     fits(model, level, intercept + (origin - frame) * stride, model.at(frame))

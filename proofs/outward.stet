@@ -19,7 +19,7 @@ pub spec fn fits(model: Model, level: Int, offset: Int, number: Int) -> Bool {
 pub spec fn is_line(model: Model, level: Int, origin: Int, intercept: Int) -> Bool {
   opaque
 
-  every frame in 1..horizon {
+  intercept <= model.stride(level) and every frame in 1..horizon {
     fits(model, level, intercept + (frame - origin) * model.stride(level), model.at(frame))
   }
 }
@@ -231,7 +231,7 @@ pub proof fn leap_is_right(
   spec stride = model.stride(level)
   spec exit = origin + distance + frames
 
-  require model.is_valid(), 1 <= level < 59, 0 <= gap < stride
+  require model.is_valid(), 1 <= level < 59, 0 <= gap < stride, distance >= 0
   require enters(model, level, origin + distance, offset), model.is_steady(level, offset)
   require offset + (frames - 1) * stride == model.size() - 1 - gap
 
@@ -252,6 +252,8 @@ pub proof fn leap_is_right(
   models.values_keep_order(model, level + 1, model.size() + up, model.size())
   prove reaches(model, level + 1, exit)
   arrival_enters(model, level + 1, exit, up)
+  prove offset <= stride by { unfold enters(model, level, entry, offset) }
+  mul_nonnegative(distance, stride)
   unfold is_line(model, level, origin, offset - distance * stride)
   prove every frame in 1..horizon {
     fits(model, level, offset - distance * stride + (frame - origin) * stride, model.at(frame))
@@ -263,6 +265,7 @@ pub proof fn leap_is_right(
 pub proof fn line_gives(model: Model, level: Int, origin: Int, intercept: Int, frame: Int) {
   require is_line(model, level, origin, intercept), 1 <= frame < horizon
   claim fits(model, level, intercept + (frame - origin) * model.stride(level), model.at(frame))
+  claim intercept <= model.stride(level)
 
   unfold is_line(model, level, origin, intercept)
 }
