@@ -10,6 +10,7 @@ must only panic explicitly
 import ./course { Chart, Course }
 import ./exact
 import ./games { Game }
+import ./proofs/crossings { meets }
 import ./standard { floats_are_standard }
 import ./thresholds { Bar }
 import ./widths
@@ -173,6 +174,17 @@ pub fn Timer.drift_after(self, frames: Frames) -> F64 {
 pub fn Timer.crossing(self, threshold: Threshold) -> Crossing fails InputError {
   claim fails == threshold.limit().is_nan()
 
+  // A crossing is the first frame on which the loop meets the threshold. If there's none, it never
+  // does.
+  claim if succeeds and floats_are_standard() {
+    if result is :at(first) {
+      meets(@game(), threshold, first)
+        and every frame in 0..first { not meets(@game(), threshold, frame) }
+    } else {
+      every frame in 0..=Int.max_value() { not meets(@game(), threshold, frame) }
+    }
+  }
+
   // A threshold is called unreachable exactly when neither end of the timer's life meets it.
   claim if succeeds {
     (result is :at(_))
@@ -202,9 +214,15 @@ pub fn Timer.crossing(self, threshold: Threshold) -> Crossing fails InputError {
 
   bar = Bar.new(threshold)
   proof thresholds.bar_agrees(threshold, @start, @freeze.value)
+  proof games.frame_adds(@game(), 0)
   if bar.is_met_by(@start) { return :at(0) }
   if not bar.is_met_by(@freeze.value) {
+    proof if floats_are_standard() { crossings.none_ever_meets(@game(), threshold, @freeze.frame) }
     return if bar.is_left_behind(@start, @freeze.value) { :moves_away } else { :freezes_short }
+  }
+
+  proof if floats_are_standard() {
+    crossings.passing_meets(@course, @game(), @freeze.frame, threshold)
   }
 
   match @course.passing(bar.limit, bar.is_inclusive) {
@@ -218,10 +236,20 @@ pub fn Timer.crossing(self, threshold: Threshold) -> Crossing fails InputError {
 // keeps it from being inlined, which would make `crossing` too large to inline in its callers.
 simd fn Timer.crossing_by_adding(self, threshold: Threshold, from: Frames) -> Frames {
   proved require from <= 1 << 60
+  claim if floats_are_standard() {
+    meets(@game(), threshold, result)
+      and every frame in from..result { not meets(@game(), threshold, frame) }
+  }
 
   var value = @value_after(from)
   for frame in from..from + most_additions {
+    invariant if floats_are_standard() {
+      identical(value, @game().at(frame))
+        and every done in from..frame { not meets(@game(), threshold, done) }
+    }
+
     if threshold.is_met_by(value) { return frame }
+    proof games.frame_adds(@game(), frame)
     value = @next(value)
   }
 

@@ -91,7 +91,7 @@ proof fn split_is_exact(number: F64) {
   }
 }
 
-proof fn game_has_model(game: Game) {
+pub proof fn game_has_model(game: Game) {
   require game.is_sound(), game.increment != 0.0
 
   spec model = model_of(game)
