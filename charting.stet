@@ -62,13 +62,17 @@ pub fn chart(second: F64, increment: F64, width: Width, game: ProofOnly<Game>) -
 
     // This is an estimate. Any origin gives the same lines, and a good one finds them sooner.
     distance = (value / increment).to_int_clamped(offset / stride, 2 << level)
+    proof if applies { estimate_is_timed(game, model, unit, top, frame) }
     (
       frame - distance,
       Entry { level, distance: distance - offset / stride, offset: offset % stride },
     )
   }
 
-  prove if applies { starts_right(model, origin, first_outward) }
+  prove if applies {
+    starts_right(model, origin, first_outward) and timing.is_timed(model, origin)
+  }
+
   distance = go_outward(
     levels,
     entry,
@@ -284,6 +288,7 @@ inline fn cross_zero(
   }
 
   claim if applies { model.at(frame) < -model.floor(1) <= model.at(frame + 1) }
+  claim if applies { timing.is_timed(model, origin) }
 
   stride = levels.stride(0)
   proof strides.stride_fits(levels, 0)
@@ -292,6 +297,7 @@ inline fn cross_zero(
   proof if applies {
     models.stride_is_rounded_increment(model, 0)
     inward.crosses_zero(model, frame, offset, room / stride, stride - 1 - room % stride)
+    timing.crossing_is_timed(model, frame, offset, room / stride, stride - 1 - room % stride)
   }
 
   Entry {

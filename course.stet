@@ -7,7 +7,7 @@
 // The few frames below level 1 have no line, and a tie can put a level's first frame off its line.
 // The caller reaches those by real additions, from a frame shortly before.
 
-part charting, proofs/charts, proofs/passings, proofs/units, proofs/values
+part charting, proofs/charts, proofs/coverage, proofs/passings, proofs/units, proofs/values
 
 import ./games { Game }
 import ./levels as strides { Digits, Level, Levels, Places }
@@ -16,6 +16,7 @@ import ./proofs/floats
 import ./proofs/inward
 import ./proofs/model as models { Model }
 import ./proofs/outward
+import ./proofs/timing
 import ./rounding { two_to }
 import ./standard { exact, least_of, one, range_of, size_of }
 import ./widths { FractionBits, Width }

@@ -21,6 +21,7 @@ pub spec fn Course.describes(self, game: Game, freeze: Int) -> Bool {
     and ends.is_top(game, model, @top())
     and outward.reaches(model, @top() + 1, freeze)
     and starts_right(model, @origin, @first_outward)
+    and timing.is_timed(model, @origin)
     and (every index in 0..@intercepts.size {
       is_line(model, @origin, index - @first_outward, @intercepts[index])
     })
