@@ -14,6 +14,7 @@ pub fn chart(second: F64, increment: F64, width: Width, game: ProofOnly<Game>) -
   spec applies = is_charting(game, second, increment, width)
   spec model = model_of(game)
 
+  proved require applies or not floats_are_standard()
   claim 1 <= result.frame <= 1 << 58 and result.course.width == width
   claim if applies { game.freezes(result.frame, result.value) }
   claim if applies { result.course.describes(game, result.frame) }
@@ -132,6 +133,7 @@ inline fn leave_zero(
     and has_unit(game, model, unit)
     and ends.is_top(game, model, top)
 
+  proved require applies or not floats_are_standard()
   claim 1 <= result.0 <= 5 and not -2.0 <= result.1 / unit < 2.0
   claim if applies { is_leaving_zero(game, model, result.0, result.1) }
 
@@ -148,7 +150,12 @@ inline fn leave_zero(
     value = widths.add(width, value, increment)
   }
 
-  panic("four additions cross level 0")
+  proof if applies {
+    ends.gains_units(model, 1, 4)
+    models.level_ends(model, 0)
+  }
+
+  standard.violated("four additions cross level 0")
 }
 
 // Splits a number into its significand, from the top bit down, and a power of two with its sign.

@@ -18,7 +18,7 @@ import ./proofs/model as models { Model }
 import ./proofs/outward
 import ./proofs/timing
 import ./rounding { two_to }
-import ./standard { exact, least_of, one, range_of, size_of }
+import ./standard { exact, floats_are_standard, least_of, one, range_of, size_of }
 import ./widths { FractionBits, Width }
 
 const f64_fraction_bits = 52

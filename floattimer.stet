@@ -145,6 +145,8 @@ fn Timer.last_known_value(self, frames: Frames) -> (Frames, F64) {
 
   proof games.frame_adds(@game(), 0)
   for back in 0..most_additions {
+    invariant every tried in frames - back + 1..=frames { not @course.knows(tried) }
+
     frame = frames - back
     if frame <= 0 { return (0, @start) }
 
@@ -155,7 +157,11 @@ fn Timer.last_known_value(self, frames: Frames) -> (Frames, F64) {
     if @course.value_on_any_line(frame) is some(value) { return (frame, value) }
   }
 
-  panic("every frame is soon after one that's on a line")
+  proof if floats_are_standard() {
+    course.knows_recent_frame(@course, @game(), @freeze.frame, frames)
+  }
+
+  standard.violated("every frame is soon after one that's on a line")
 }
 
 fn Timer.next(self, value: F64) -> F64 {
@@ -167,6 +173,8 @@ fn Timer.next(self, value: F64) -> F64 {
 // That's the start and the increment as they were given, so the drift includes what was lost in
 // storing them. To count only the additions, give `Timer.new` numbers from `width.round`.
 pub fn Timer.drift_after(self, frames: Frames) -> F64 {
+  claim terminates
+
   exact.excess(@value_after(frames), @given_start, frames, @given_increment)
 }
 
@@ -236,6 +244,7 @@ pub fn Timer.crossing(self, threshold: Threshold) -> Crossing fails InputError {
 // keeps it from being inlined, which would make `crossing` too large to inline in its callers.
 simd fn Timer.crossing_by_adding(self, threshold: Threshold, from: Frames) -> Frames {
   proved require from <= 1 << 60
+  proved require if floats_are_standard() { meets(@game(), threshold, from + 8) }
   claim if floats_are_standard() {
     meets(@game(), threshold, result)
       and every frame in from..result { not meets(@game(), threshold, frame) }
@@ -253,5 +262,5 @@ simd fn Timer.crossing_by_adding(self, threshold: Threshold, from: Frames) -> Fr
     value = @next(value)
   }
 
-  panic("a crossing is soon after the frame that its line gives")
+  standard.violated("a crossing is soon after the frame that its line gives")
 }

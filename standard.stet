@@ -17,6 +17,13 @@ pub spec fn floats_are_standard() -> Bool {
     and (every a: F64, b: F64, low: Size, high: Size { estimates_right(a, b, low, high) })
 }
 
+// The package's one panic, which each caller proves is out of reach if floats are standard.
+pub fn violated(expected: Str) -> never {
+  proved require not floats_are_standard()
+
+  panic("floats aren't behaving as IEEE 754 says, which would mean that {expected}")
+}
+
 // The number that a float stands for, times 2^1126. That makes even the smallest one a whole
 // number of 53 bits. An infinity is given one that's beyond any product of two floats.
 pub spec fn exact(float: F64) -> Int {
