@@ -1,7 +1,12 @@
 // Adds up multiples of floats with a single rounding. Drift is a small difference between large
 // numbers, so F64 arithmetic could make an error as large as the one that it's measuring.
 
+part proofs/splitting
+
 import big { Integer }
+import ./proofs/floats
+import ./rounding { is_multiple, is_power, rounded }
+import ./standard { exact, floats_are_standard, is_rounding, least_of, one, range_of, size_of }
 
 const fraction_bits = 52
 const min_exponent = -1074
@@ -10,6 +15,14 @@ const min_exponent = -1074
 const narrow_bits = 125
 
 const bias_ratio = F64(1 << 50)
+
+// Whether a float is `value - start - count * increment`, rounded once. An infinite value stays as
+// it is.
+pub spec fn is_excess(float: F64, value: F64, start: F64, count: Int, increment: F64) -> Bool {
+  if not value.is_finite() { return identical(float, value) }
+
+  is_rounding(float, exact(value) - exact(start) - count * exact(increment), :f64)
+}
 
 // Returns `value - start - count * increment`, rounded once. An infinite value stays as it is.
 pub inline fn excess(value: F64, start: F64, count: Int, increment: F64) -> F64 {
@@ -25,10 +38,23 @@ pub inline fn excess(value: F64, start: F64, count: Int, increment: F64) -> F64 
 // exactly. The bias is small enough for the three low parts to add up within 53 bits of that finest
 // place, so only the last addition rounds.
 inline fn split_excess(value: F64, start: F64, count: Int, increment: F64) -> F64? {
+  spec place = finest_place(start, increment)
+  spec applies =
+    floats_are_standard() and (is_multiple(exact(value), place) or not value.is_finite())
+
+  proved require start.is_finite() and count >= 0 and increment.is_finite()
+  claim if applies and result is some(drift) { is_excess(drift, value, start, count, increment) }
+
   finer = if start == 0.0 or increment.abs() < start.abs() { increment.abs() } else { start.abs() }
   bias = finer * bias_ratio
   fits = value.abs() + start.abs() + F64(count) * increment.abs() < bias / 4.0
   if not (fits and bias < F64.max_value() / 2.0) { return none }
+
+  proof if applies {
+    inputs_are_whole(start, increment)
+    terms_fit(value, start, count, increment)
+    split_rounds_once(value, start, count, increment, bias, place)
+  }
 
   first = bias + value
   second = first - start

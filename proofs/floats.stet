@@ -234,3 +234,12 @@ pub proof fn is_wide_float(float: F64) {
   rounding.powers_divide(least_of(:f64), place)
   rounding.multiple_of_multiple(exact(float), place, least_of(:f64))
 }
+
+pub proof fn power_by_bits(float: F64, exponent: Int) {
+  require -1022 <= exponent <= 1023, float.bits() == (1023 + exponent) << 52
+  claim float.is_finite() and exact(float) == two_to(1126 + exponent)
+
+  unfold exact(float)
+  rounding.two_to_is_power(52)
+  rounding.exponents_add(52, 1074 + exponent)
+}

@@ -10,11 +10,8 @@ proof fn power_in_table(index: Int) {
   claim powers_of_two[index].is_finite() and exact(powers_of_two[index]) == two_to(1074 + index)
 
   prove are_powers_right
-  prove powers_of_two[index].bits() == (971 + index) << 52
 
-  unfold exact(powers_of_two[index])
-  rounding.two_to_is_power(52)
-  rounding.exponents_add(52, 1022 + index)
+  floats.power_by_bits(powers_of_two[index], index - 52)
 }
 
 // Neither product is rounded, since each is a float.
