@@ -1,12 +1,15 @@
 // Adds up multiples of floats with a single rounding. Drift is a small difference between large
 // numbers, so F64 arithmetic could make an error as large as the one that it's measuring.
 
-part proofs/splitting
+part proofs/splitting, proofs/terms
 
 import big { Integer }
 import ./proofs/floats
-import ./rounding { is_multiple, is_power, rounded }
-import ./standard { exact, floats_are_standard, is_rounding, least_of, one, range_of, size_of }
+import ./rounding { is_multiple, is_power, rounded, two_to }
+import ./standard {
+  conversions_are_standard, exact, floats_are_standard, is_rounding, least_of, one, range_of,
+  size_of,
+}
 
 const fraction_bits = 52
 const min_exponent = -1074
@@ -24,9 +27,19 @@ pub spec fn is_excess(float: F64, value: F64, start: F64, count: Int, increment:
   is_rounding(float, exact(value) - exact(start) - count * exact(increment), :f64)
 }
 
+// Whether a value is a whole number of the finer input's last places, as `split_excess` needs.
+pub spec fn is_suitable(value: F64, start: F64, increment: F64) -> Bool {
+  not value.is_finite() or is_multiple(exact(value), finest_place(start, increment))
+}
+
 // Returns `value - start - count * increment`, rounded once. An infinite value stays as it is.
 pub inline fn excess(value: F64, start: F64, count: Int, increment: F64) -> F64 {
   proved require start.is_finite() and count >= 0 and increment.is_finite()
+  claim if floats_are_standard()
+      and conversions_are_standard()
+      and is_suitable(value, start, increment) {
+    is_excess(result, value, start, count, increment)
+  }
 
   split_excess(value, start, count, increment) else plain_excess(value, start, count, increment)
 }
@@ -38,9 +51,7 @@ pub inline fn excess(value: F64, start: F64, count: Int, increment: F64) -> F64 
 // exactly. The bias is small enough for the three low parts to add up within 53 bits of that finest
 // place, so only the last addition rounds.
 inline fn split_excess(value: F64, start: F64, count: Int, increment: F64) -> F64? {
-  spec place = finest_place(start, increment)
-  spec applies =
-    floats_are_standard() and (is_multiple(exact(value), place) or not value.is_finite())
+  spec applies = floats_are_standard() and is_suitable(value, start, increment)
 
   proved require start.is_finite() and count >= 0 and increment.is_finite()
   claim if applies and result is some(drift) { is_excess(drift, value, start, count, increment) }
@@ -53,7 +64,7 @@ inline fn split_excess(value: F64, start: F64, count: Int, increment: F64) -> F6
   proof if applies {
     inputs_are_whole(start, increment)
     terms_fit(value, start, count, increment)
-    split_rounds_once(value, start, count, increment, bias, place)
+    split_rounds_once(value, start, count, increment, bias, finest_place(start, increment))
   }
 
   first = bias + value
@@ -68,8 +79,12 @@ inline fn split_excess(value: F64, start: F64, count: Int, increment: F64) -> F6
 // This is `simd` only because that keeps it from being inlined, which would slow the common case.
 simd fn plain_excess(value: F64, start: F64, count: Int, increment: F64) -> F64 {
   proved require start.is_finite() and count >= 0 and increment.is_finite()
+  claim if conversions_are_standard() { is_excess(result, value, start, count, increment) }
 
   if not value.is_finite() { return value }
+
+  proof floats.exact_has_sign(start)
+  proof floats.exact_has_sign(increment)
   proof negation_is_finite(start)
   proof negation_is_finite(increment)
   sum([times(1, value), times(1, -start), times(count, -increment)])
@@ -82,12 +97,14 @@ pub type Term { digits: i128, bits: Int, exponent: Int }
 // Returns `count * value`, with no rounding.
 pub fn times(count: Int, value: F64) -> Term {
   require count >= 0 and value.is_finite()
+  claim result.worth() == count * exact(value)
 
   // A subnormal has the same scale as the smallest normal floats, but no leading 1.
   magnitude = Int(value.abs().bits())
   scale = max((magnitude >> fraction_bits) - 1, 0)
   significand = magnitude - (scale << fraction_bits)
   proof product_fits(count, significand)
+  proof float_is_term(value, count, significand, scale)
   Term {
     digits: i128(count) * if value < 0.0 { -significand } else { significand },
     bits: count.bit_width() + significand.bit_width(),
@@ -96,65 +113,64 @@ pub fn times(count: Int, value: F64) -> Term {
 }
 
 // Returns the F64 that's nearest to the sum, or an infinity if the sum is too large for one.
-pub fn sum(terms: [Term; 3]) -> F64 { narrow_sum(terms) else wide_sum(terms) }
+pub fn sum(terms: [Term; 3]) -> F64 {
+  claim if conversions_are_standard() { is_rounding(result, worth_of(terms, 3), :f64) }
+
+  narrow_sum(terms) else wide_sum(terms)
+}
 
 // Adds without allocating, or returns none if the terms don't line up within an i128.
 fn narrow_sum(terms: [Term; 3]) -> F64? {
+  claim if conversions_are_standard() and result is some(float) {
+    is_rounding(float, worth_of(terms, 3), :f64)
+  }
+
   var lowest = Int.max_value()
   for at, term in terms {
     invariant every done in 0..at { terms[done].digits == 0 or lowest <= terms[done].exponent }
+    invariant min_exponent <= lowest
 
     if term.digits != 0 { lowest = min(lowest, term.exponent) }
   }
 
   var total = i128(0)
   for at, term in terms {
-    invariant total.abs() <= at * (1 << narrow_bits)
+    invariant total.abs() <= at * (1 << narrow_bits) and (total == 0 or lowest < 1024)
+    invariant total * two_to(lowest + 1126) == worth_of(terms, at)
 
     if term.digits == 0 { continue }
     shift = term.exponent - lowest
     if term.bits + shift > narrow_bits { return none }
     proof shift_fits(term.digits, term.bits, shift)
+    proof term_shifts(term, lowest)
     total += term.digits << shift
   }
 
   // Scaling can't round again, since the sum is a whole number of the smallest subnormals.
+  proof if conversions_are_standard() { scaling(total, lowest) }
   F64(total).ldexp(lowest)
 }
 
 fn wide_sum(terms: [Term; 3]) -> F64 {
+  claim if conversions_are_standard() { is_rounding(result, worth_of(terms, 3), :f64) }
+
   var total = Integer.from_int(0)
-  for term in terms {
+  for at, term in terms {
+    invariant total.value() * two_to(52) == worth_of(terms, at)
+
+    proof term_shifts(term, min_exponent)
+    proof big_power_is_shift(term.exponent - min_exponent)
     total = total.add(Integer.from_i128(term.digits).shl(term.exponent - min_exponent))
   }
 
   overflow = if total.negative { -F64.infinity() } else { F64.infinity() }
-  total.divide_to_float(Integer.from_int(1).shl(-min_exponent)) else overflow
+  divisor = Integer.from_int(1).shl(-min_exponent)
+  quotient = total.divide_to_float(divisor)
+  proof if conversions_are_standard() {
+    big_power_is_shift(1074)
+    unfold conversions_are_standard()
+    unfold standard.divides_long_right(total, divisor)
+  }
+
+  quotient else overflow
 }
-
-proof fn product_fits(count: Int, significand: Int) {
-  require 0 <= count <= Int.max_value() and 0 <= significand < 1 << 53
-
-  claim 0 <= count * significand < 1 << (count.bit_width() + significand.bit_width())
-
-  shift_of_sum(count.bit_width(), significand.bit_width())
-  product_grows(
-    count,
-    significand,
-    (1 << count.bit_width()) - 1,
-    (1 << significand.bit_width()) - 1,
-  )
-}
-
-proof fn shift_fits(digits: Int, bits: Int, shift: Int) {
-  require 0 <= bits, 0 <= shift, bits + shift <= narrow_bits, digits.abs() < 1 << bits
-
-  claim (digits << shift).abs() <= 1 << narrow_bits
-
-  shift_of_sum(bits, shift)
-  mul_monotonic(digits.abs(), 1 << bits, 1 << shift)
-  shift_of_sum(bits + shift, narrow_bits - bits - shift)
-  mul_monotonic(1, 1 << (narrow_bits - bits - shift), 1 << (bits + shift))
-}
-
-proof fn negation_is_finite(number: F64) { claim (-number).is_finite() == number.is_finite() }

@@ -11,7 +11,8 @@ import ./course { Chart, Course }
 import ./exact
 import ./games { Game }
 import ./proofs/crossings { meets }
-import ./standard { floats_are_standard }
+import ./proofs/drifts
+import ./standard { conversions_are_standard, floats_are_standard }
 import ./thresholds { Bar }
 import ./widths
 
@@ -53,12 +54,16 @@ pub type Timer {
   course: Course,
 }
   claim @freeze.frame <= 1 << 58 and @given_start.is_finite() and @given_increment.is_finite()
+  claim identical(@start, @course.width.round(@given_start))
   claim if floats_are_standard() { @is_charted() }
 
 // The frame-by-frame loop that a timer stands for.
 internal spec fn Timer.game(self) -> Game {
   Game { start: @start, increment: @course.width.round(@given_increment), width: @course.width }
 }
+
+// The start and the increment, before they were stored at the width.
+internal spec fn Timer.given(self) -> (F64, F64) { (@given_start, @given_increment) }
 
 spec fn Timer.is_charted(self) -> Bool {
   @game().is_sound()
@@ -72,7 +77,10 @@ pub fn Timer.new(start: F64, increment: F64, width: Width) -> Timer fails InputE
   spec game = Game { start: width.round(start), increment: width.round(increment), width }
 
   claim fails == not (width.round(start).is_finite() and width.round(increment).is_finite())
-  claim if succeeds { identical(result.game(), game) }
+  claim if succeeds {
+    identical(result.game(), game) and identical(result.given(), (start, increment))
+  }
+
   claim terminates
   claim widths.add.calls.size <= 6
 
@@ -173,7 +181,18 @@ fn Timer.next(self, value: F64) -> F64 {
 // That's the start and the increment as they were given, so the drift includes what was lost in
 // storing them. To count only the additions, give `Timer.new` numbers from `width.round`.
 pub fn Timer.drift_after(self, frames: Frames) -> F64 {
+  claim if floats_are_standard() and conversions_are_standard() {
+    exact.is_excess(result, @game().at(frames), @given().0, frames, @given().1)
+  }
+
   claim terminates
+  claim widths.add.calls.size <= 64
+
+  proof if floats_are_standard() {
+    place = exact.finest_place(@given_start, @given_increment)
+    exact.inputs_are_whole(@given_start, @given_increment)
+    drifts.value_is_whole(@game(), @given_start, @given_increment, place, frames)
+  }
 
   exact.excess(@value_after(frames), @given_start, frames, @given_increment)
 }

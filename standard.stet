@@ -3,6 +3,7 @@
 // The prover knows a float's bits and its order, but not how a sum is rounded. So a claim that
 // depends on that starts with `if floats_are_standard()`. standard.tests tries each part of it.
 
+import big { Integer }
 import ./rounding { is_multiple, is_power, rounded, two_to }
 import ./widths { Width }
 
@@ -15,6 +16,14 @@ pub spec fn floats_are_standard() -> Bool {
     and (every a: F64, b: F64 { divides_right(a, b) })
     and (every count: Int { converts_right(count) })
     and (every a: F64, b: F64, low: Size, high: Size { estimates_right(a, b, low, high) })
+}
+
+// A drift that doesn't fit in F64s also relies on two of the library's conversions to round once.
+pub spec fn conversions_are_standard() -> Bool {
+  opaque
+
+  (every digits: i128, exponent: Int { scales_right(digits, exponent) })
+    and (every a: Integer, b: Integer { divides_long_right(a, b) })
 }
 
 // The package's one panic, which each caller proves is out of reach if floats are standard.
@@ -138,4 +147,24 @@ pub spec fn estimates_right(a: F64, b: F64, low: Size, high: Size) -> Bool {
   count = (a / b).to_int_clamped(low, high)
   (count == low or count * exact(b).abs() <= 2 * exact(a).abs())
     and (count == high or exact(a).abs() <= 2 * count * exact(b).abs())
+}
+
+pub spec fn scales_right(digits: i128, exponent: Int) -> Bool {
+  opaque
+
+  if exponent.abs() >= 1 << 63 { return true }
+  if digits == 0 { return F64(digits).ldexp(exponent) == 0.0 }
+  if not -1074 <= exponent < 1024 { return true }
+
+  is_rounding(F64(digits).ldexp(exponent), digits * two_to(exponent + 1126), :f64)
+}
+
+// This is only about dividing by 2^1074, which turns a count of subnormals into a float.
+pub spec fn divides_long_right(a: Integer, b: Integer) -> Bool {
+  opaque
+
+  if b.value() == two_to(1074) and a.divide_to_float(b) returns quotient {
+    overflow = if a.negative { -F64.infinity() } else { F64.infinity() }
+    is_rounding(quotient else overflow, a.value() * two_to(52), :f64)
+  }
 }

@@ -1,6 +1,7 @@
 // If any part of the assumption were false, the claims that rest on it would say nothing. A spec
 // function can only be run by a tested claim, so the tests call this.
 
+import big { Integer }
 import random
 import ./plain { Loop, awkward_loops }
 
@@ -48,5 +49,32 @@ test "zeros, subnormals and the ends of each range follow the standard" {
   for edge in edges {
     expect try_on(width, a, width.round(edge), edge, Int.max_value(), 0, 2)
     expect try_on(width, a, width.round(-edge), -edge, Int.min_value(), 1, 2)
+  }
+}
+
+fn try_conversions(digits: i128, exponent: Int, subnormals: Integer, divisor: Integer) -> Bool {
+  tested claim scales_right(digits, exponent)
+  tested claim divides_long_right(subnormals, divisor)
+
+  true
+}
+
+// A number of 54 bits may be a tie, and a nudge far below it decides which way that goes.
+test "long numbers are rounded once, from the subnormals to overflow" (seed: u64) {
+  var rng = random.new(seed)
+  bits = [1, 54, 54, 63][rng.below(4)]
+  top = i128(Int.wrap(rng.next()) >> (63 - bits))
+  digits = (top << rng.below(63)) + rng.below(3) - 1
+  exponent = [-1074 + rng.below(60), 850 + rng.below(174), rng.below(2098) - 1074][rng.below(3)]
+  subnormals = Integer.from_i128(top).shl(exponent + 1074).add_int(rng.below(3) - 1)
+  expect try_conversions(digits, exponent, subnormals, Integer.from_int(1).shl(1074))
+}
+
+test "zero, and the largest floats, are converted by the standard" {
+  sign = each(1, -1)
+  divisor = Integer.from_int(1).shl(1074)
+  expect try_conversions(0, Int.max_value(), Integer.from_int(0), divisor)
+  for digits in (1 << 55) - 5..=1 << 55 {
+    expect try_conversions(sign * digits, 969, Integer.from_int(sign * digits).shl(2043), divisor)
   }
 }

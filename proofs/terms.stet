@@ -1,0 +1,98 @@
+// Why the terms of the slower sums are exact, and fit.
+
+part of exact
+
+// A term's exact value.
+pub spec fn Term.worth(self) -> Int {
+  if @digits == 0 { 0 } else { @digits * two_to(@exponent + 1126) }
+}
+
+spec fn worth_of(terms: [Term; 3], count: Int) -> Int {
+  (if count > 0 { terms[0].worth() } else { 0 })
+    + (if count > 1 { terms[1].worth() } else { 0 })
+    + (if count > 2 { terms[2].worth() } else { 0 })
+}
+
+proof fn float_is_term(value: F64, count: Int, significand: Int, scale: Int) {
+  spec bits = Int(value.abs().bits())
+
+  require value.is_finite(), scale == max((bits >> 52) - 1, 0), significand == bits - (scale << 52)
+
+  claim count * exact(value)
+    == count * (if value < 0.0 { -significand } else { significand }) * two_to(scale + 52)
+
+  floats.exact_by_bits(value)
+  prove floats.unsigned(value) == bits
+  unfold floats.magnitude(bits)
+  prove exact(value) == (if value < 0.0 { -significand } else { significand }) * two_to(scale + 52)
+}
+
+// A term is worth the same when its digits are shifted down to a lower exponent.
+proof fn term_shifts(term: Term, lowest: Int) {
+  spec shift = term.exponent - lowest
+
+  require min_exponent <= lowest <= term.exponent
+
+  claim term.worth() == (term.digits << shift) * two_to(lowest + 1126)
+
+  rounding.two_to_is_power(shift)
+  rounding.exponents_add(shift, lowest + 1126)
+  multiply_both_sides(
+    two_to(term.exponent + 1126),
+    (1 << shift) * two_to(lowest + 1126),
+    term.digits,
+  )
+}
+
+proof fn product_fits(count: Int, significand: Int) {
+  require 0 <= count <= Int.max_value() and 0 <= significand < 1 << 53
+
+  claim 0 <= count * significand < 1 << (count.bit_width() + significand.bit_width())
+
+  shift_of_sum(count.bit_width(), significand.bit_width())
+  product_grows(
+    count,
+    significand,
+    (1 << count.bit_width()) - 1,
+    (1 << significand.bit_width()) - 1,
+  )
+}
+
+proof fn shift_fits(digits: Int, bits: Int, shift: Int) {
+  require 0 <= bits, 0 <= shift, bits + shift <= narrow_bits, digits.abs() < 1 << bits
+
+  claim (digits << shift).abs() <= 1 << narrow_bits
+
+  shift_of_sum(bits, shift)
+  mul_monotonic(digits.abs(), 1 << bits, 1 << shift)
+  shift_of_sum(bits + shift, narrow_bits - bits - shift)
+  mul_monotonic(1, 1 << (narrow_bits - bits - shift), 1 << (bits + shift))
+}
+
+proof fn negation_is_finite(number: F64) { claim (-number).is_finite() == number.is_finite() }
+
+proof fn scaling(digits: i128, exponent: Int) {
+  require conversions_are_standard(), min_exponent <= exponent <= Int.max_value()
+  require digits == 0 or exponent < 1024
+  claim is_rounding(F64(digits).ldexp(exponent), digits * two_to(exponent + 1126), :f64)
+
+  unfold conversions_are_standard()
+  prove standard.scales_right(digits, exponent)
+  unfold standard.scales_right(digits, exponent)
+  if digits == 0 {
+    floats.few_bits_are_exact(0, 52)
+    floats.exact_has_sign(F64(digits).ldexp(exponent))
+  }
+}
+
+proof fn big_power_is_shift(exponent: Int) {
+  require exponent >= 0
+  decreases exponent
+  claim big.power(2, exponent) == 1 << exponent == two_to(exponent)
+
+  rounding.two_to_is_power(exponent)
+  if exponent > 0 {
+    big_power_is_shift(exponent - 1)
+    shift_of_sum(exponent - 1, 1)
+  }
+}
