@@ -19,6 +19,9 @@ pub fn chart(second: F64, increment: F64, width: Width, game: ProofOnly<Game>) -
   claim if applies { game.freezes(result.frame, result.value) }
   claim if applies { result.course.describes(game, result.frame) }
 
+  // A timer passes at most 53 powers of two on each side of zero.
+  claim Levels.leap.calls.size <= 2 * 53
+
   if increment == 0.0 {
     proof if applies { games.zero_freezes(game) }
     return Chart { course: Course.empty(width), frame: 1, value: second }
@@ -198,6 +201,7 @@ inline fn go_inward(
   proved require levels.moves_up_to(intercepts.size) and room < levels.size()
   claim 0 <= result.0 <= 1 << 55 and 1 <= result.1 <= levels.stride(1)
   claim intercepts.all(intercept => intercept.abs() <= 1 << 59)
+  claim Levels.leap.calls.size <= 53
   claim if applies { inward.leaves(model, 1, 1 + result.0, result.1) }
   claim if applies {
     every index, intercept in intercepts {
@@ -335,6 +339,7 @@ inline fn go_outward(
   proved require -64 <= tie <= 53 and (tie < 0 or levels.stride(tie) % 2 == 0)
   claim result <= 1 << 55 and is_past_first_level(levels, entry, result)
   claim intercepts.all(intercept => intercept.abs() <= 1 << 59)
+  claim Levels.leap.calls.size <= 53
   claim if applies { outward.reaches(model, top + 1, origin + result) }
   claim if applies {
     every index, intercept in intercepts {

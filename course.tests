@@ -38,3 +38,14 @@ test "a passing that's left to real additions takes few of them" (seed: u64, is_
     }
   }
 }
+
+// The proofs would hold if every question went the slow way. A miss is a frame that drift has put
+// on the next level up or down.
+test "nine in ten of a game's frames are on the likeliest line" {
+  width = each(Width.f32, Width.f64)
+  increment = width.round(each(1.0, -1.0) / 60.0)
+  charted = course_of(Loop { start: each(0.0, 60.0, 7200.0), increment, width })
+  frames = List.filled_by(1000, sample => (sample + 1) * 4999)
+  expect frames.all(frame => charted.value_on_any_line(frame) is not none)
+  expect frames.count(frame => charted.value_on_likely_line(frame) is not none) >= 900
+}

@@ -55,6 +55,8 @@ pub type Timer {
 }
   claim @freeze.frame <= 1 << 58 and @given_start.is_finite() and @given_increment.is_finite()
   claim identical(@start, @course.width.round(@given_start))
+
+  // The freeze and the lines are the loop's own.
   claim if floats_are_standard() { @is_charted() }
 
 // The frame-by-frame loop that a timer stands for.
@@ -82,6 +84,7 @@ pub fn Timer.new(start: F64, increment: F64, width: Width) -> Timer fails InputE
   }
 
   claim terminates
+  claim course.chart.calls.size <= 1
   claim widths.add.calls.size <= 6
 
   stored_start = width.round(start)
@@ -110,7 +113,9 @@ pub fn Timer.new(start: F64, increment: F64, width: Width) -> Timer fails InputE
 // Returns what the timer holds after this many additions. Converting it to the timer's own width,
 // as in `F32(value)`, loses nothing.
 pub inline fn Timer.value_after(self, frames: Frames) -> F64 {
+  // It's the loop's value, bit for bit.
   claim if floats_are_standard() { identical(result, @game().at(frames)) }
+
   claim terminates
   claim widths.add.calls.size <= 64
   claim never allocates
@@ -181,6 +186,7 @@ fn Timer.next(self, value: F64) -> F64 {
 // That's the start and the increment as they were given, so the drift includes what was lost in
 // storing them. To count only the additions, give `Timer.new` numbers from `width.round`.
 pub fn Timer.drift_after(self, frames: Frames) -> F64 {
+  // It's the true error of the loop's value, with one rounding.
   claim if floats_are_standard() and conversions_are_standard() {
     exact.is_excess(result, @game().at(frames), @given().0, frames, @given().1)
   }
