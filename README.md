@@ -55,18 +55,34 @@ A question that needs real additions takes up to about 30 ns, and one about a ti
 bench/survey.stet makes four million timers and asks 78 million questions, in a little over a second and under 4 MB.
 
 ## What's proved
-- `Timer.new` and `crossing` refuse just the inputs that the table above names.
-- A threshold is called unreachable exactly when neither the timer's start nor its reported final value meets it. It's `:moves_away` only if the timer ends farther from the limit than it began, and `:freezes_short` only if it ends between its start and the limit. The four comparisons, finding that final value, and that a timer never turns back are only tested.
+These hold for every start, increment, width, frame and threshold, in the code that runs. The prover doesn't know how a float operation rounds, so they **assume that each single operation gives IEEE 754's answer**. standard.stet says exactly what's assumed, and games.stet defines the loop.
+- A value is the frame-by-frame loop's, bit for bit.
+- A crossing is the first frame on which the loop meets the threshold, and the loop never meets one that's called unreachable.
+- A timer that `:moves_away` never takes a step toward the limit, and ends farther from it than it began. One that `:freezes_short` never takes a step away from the limit, or past it.
+- The timer changes on every frame up to the reported freeze, and holds the reported value from then on.
+- The drift is the exact error, rounded once. That includes the fast path in F64s, and the fact about a timer's last places that it needs.
+- The package's one `panic`, which stands where a loop of real additions would otherwise run on, is never reached.
+
+These assume nothing about rounding:
+- `Timer.new` and `crossing` refuse just the inputs that the table above names, where "rounded" is what `width.round` gives.
+- Every call ends. `Timer.new` makes at most 106 calls of `Levels.leap` and 6 real additions. A value or a drift takes at most 64 real additions, and a crossing 128.
+- A leap takes every step that stays between its powers of two, and no more.
+- No index, overflow or division in the package's own code can panic. That doesn't cover the libraries that it calls, `half` and `big`.
 - `value_after` and `crossing` don't allocate.
-- In an integer model of rounding, two equal steps go on repeating (steadiness.stet). That real floats and the package's lines follow this model is only tested.
-- In the plain version that the tests use (stretches.stet), a leap's number of steps is the most that stay strictly between the powers of two. The package's own leaps are only tested.
+
+The claims are on the calls in floattimer.stet, and laws.stet has those that span several. proofs/ has the lemmas, which tie the floats to a timer in exact integers (model.stet), and that to the lines. To read a file without its proofs, run `stet doc charting.stet --code`.
 
 ## What's only tested
-That values, crossing frames and freezes match the loop is tested and not proved. laws.stet states the first two as claims.
-- Generated timers of each width, which lean toward ties, zero, subnormals and overflow, are compared with a plain loop for their first 300 frames. Beyond that, single additions are checked in every stretch up to the freeze.
-- Every answer is compared with a plain version's (leaping.tests), at both ends of every stretch and inside it, for generated timers and for games' clocks.
+- **The assumption.** standard.tests checks each part of it against exact integers, on generated floats that lean toward ties, zero, subnormals and overflow. It covers:
+  - F64 arithmetic, and converting an Int.
+  - The package's own `width.round` and `widths.add`, which do 16- and 32-bit arithmetic in F64s. The tests' plain loop adds real F32s instead.
+  - For a drift that doesn't fit in F64s, the libraries' rounding of an i128 or a big integer.
+- **The four comparisons.** The claims take their meaning from `Threshold.is_met_by`. The tests have their own reading.
+- **Speed.** The proved limits are loose. The tests check that a question is at most 16 frames from a line, that nine in ten of a game's frames need no second try, and that a game's drift needs only F64s. The times above are measured by hand.
+
+The answers are tested too, with nothing assumed:
+- Generated timers of each width are compared with a plain loop for their first 300 frames. Beyond that, single additions are checked in every stretch up to the freeze, and on any frame in laws.tests.
+- Every answer is compared with a plain version's (leaping.tests and stretches.stet), at both ends of every stretch and inside it, for generated timers and for games' clocks.
 - test/billions.stet compares every frame of a month at 32 and 64 bits, and every thousandth of a five-billion-frame countdown through zero.
 - For all four billion pairs of a 16-bit start and increment, slow/every_f16_timer.stet checks the freeze, and a value and a crossing on one frame. slow/every_f16.stet checks the plain version's leap. Build them like the demo. Each takes over a minute.
 - Drift is compared with exact fractions, big integers and a fused multiply-add.
-
-Indexes and integer overflow are checked at run time where the compiler can't rule them out. That each call ends, and after few leaps or additions, is only tested.
