@@ -73,10 +73,6 @@ pub fn chart(second: F64, increment: F64, width: Width, game: ProofOnly<Game>) -
     )
   }
 
-  prove if applies {
-    starts_right(model, origin, first_outward) and timing.is_timed(model, origin)
-  }
-
   distance = go_outward(
     levels,
     entry,
@@ -85,6 +81,8 @@ pub fn chart(second: F64, increment: F64, width: Width, game: ProofOnly<Game>) -
     proof_only(model),
     proof_only(origin),
   )
+
+  // The outward lines have now overwritten the scratch space, so every intercept is a line's.
   prove if applies {
     every index, intercept in intercepts {
       is_line(model, origin, index - first_outward, intercept)
@@ -210,19 +208,14 @@ inline fn go_inward(
   }
 
   count = intercepts.size
-  proof strides.stride_fits(levels, count)
   proof strides.leap_fits(levels, count, room / levels.stride(count))
   var frame = room / levels.stride(count), gap = room % levels.stride(count)
-  proof if applies {
-    models.stride_is_rounded_increment(model, count)
-    inward.leap_is_right(model, count, 1, room + 1, frame)
-  }
+  proof if applies { inward.leap_is_right(model, count, 1, room + 1, frame) }
 
   (intercepts[0], last_frames[0]) = (gap + 1, frame)
   for index in 1..count {
     invariant 0 <= frame <= index * (1 << 54) and -(1 << 54) <= gap <= 1 << 54
     invariant 0 <= gap < levels.stride(count - index + 1)
-    invariant frame + (2 << (count - index)) <= 2 << count
     invariant every done in 0..index {
       1 <= intercepts[done] <= 1 << 53
         and 0 <= last_frames[done] <= frame
@@ -244,7 +237,6 @@ inline fn go_inward(
     proof strides.leap_fits(levels, count - index, leap.frames - 1)
     proof if applies {
       offset = model.size() - max(stride - 2 * (gap + 1), 0)
-      models.stride_is_rounded_increment(model, count - index)
       inward.enters_level_below(model, count - index, 1 + frame, gap + 1)
       inward.leap_is_right(model, count - index, 2 + frame, offset, leap.frames - 1)
     }
@@ -257,8 +249,6 @@ inline fn go_inward(
   origin = frame + last_inward_distance
   spec lasts = intercepts
   for index in 0..count {
-    invariant every done in 0..index { intercepts[done].abs() <= 1 << 59 }
-    invariant every left in index..count { intercepts[left] == lasts[left] }
     invariant if applies {
       every done in 0..index {
         inward.is_line(model, count - done, 1 + origin, intercepts[done])
@@ -266,7 +256,6 @@ inline fn go_inward(
     }
 
     proof if applies {
-      models.stride_is_rounded_increment(model, count - index)
       inward.line_extends(model, count - index, 1 + last_frames[index], lasts[index], 1 + origin)
     }
 
@@ -303,7 +292,6 @@ inline fn cross_zero(
 
   stride = levels.stride(0)
   proof strides.stride_fits(levels, 0)
-  proof strides.strides_halve(levels, 0)
   room = 2 * (levels.size() + offset) + 2 * levels.size() - 1
   proof if applies {
     models.stride_is_rounded_increment(model, 0)

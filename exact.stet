@@ -85,8 +85,6 @@ simd fn plain_excess(value: F64, start: F64, count: Int, increment: F64) -> F64 
 
   proof floats.exact_has_sign(start)
   proof floats.exact_has_sign(increment)
-  proof negation_is_finite(start)
-  proof negation_is_finite(increment)
   sum([times(1, value), times(1, -start), times(count, -increment)])
 }
 
@@ -126,16 +124,12 @@ fn narrow_sum(terms: [Term; 3]) -> F64? {
   }
 
   var lowest = Int.max_value()
-  for at, term in terms {
-    invariant every done in 0..at { terms[done].digits == 0 or lowest <= terms[done].exponent }
-    invariant min_exponent <= lowest
-
+  for term in terms {
     if term.digits != 0 { lowest = min(lowest, term.exponent) }
   }
 
   var total = i128(0)
   for at, term in terms {
-    invariant total.abs() <= at * (1 << narrow_bits) and (total == 0 or lowest < 1024)
     invariant total * two_to(lowest + 1126) == worth_of(terms, at)
 
     if term.digits == 0 { continue }
@@ -159,7 +153,6 @@ fn wide_sum(terms: [Term; 3]) -> F64 {
     invariant total.value() * two_to(52) == worth_of(terms, at)
 
     proof term_shifts(term, min_exponent)
-    proof big_power_is_shift(term.exponent - min_exponent)
     total = total.add(Integer.from_i128(term.digits).shl(term.exponent - min_exponent))
   }
 
@@ -168,7 +161,6 @@ fn wide_sum(terms: [Term; 3]) -> F64 {
   quotient = total.divide_to_float(divisor)
   proof if conversions_are_standard() {
     big_power_is_shift(1074)
-    unfold conversions_are_standard()
     unfold standard.divides_long_right(total, divisor)
   }
 

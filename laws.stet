@@ -30,9 +30,7 @@ pub fn follows_the_loop(start: F64, increment: F64, width: Width, frame: Frames)
   timer = Timer.new(start, increment, width)
   previous = max(frame - 1, 0)
   proof if floats_are_standard() {
-    games.frame_adds(timer.game(), previous)
     games.changes_until_frozen(timer.game(), timer.freeze.frame, timer.freeze.value, previous + 1)
-    games.stays_frozen(timer.game(), timer.freeze.frame, max(frame, timer.freeze.frame))
   }
 
   Answers {

@@ -65,9 +65,6 @@ proof fn top_is_right(game: Game, tie: Int, top: Int) {
   range = 1127 + widths.max_exponent(game.width)
   game_has_model(game)
   unfold game.is_sound()
-  unfold model.tie()
-  unfold model.levels()
-  models.stride_is_rounded_increment(model, 0)
   models.increment_is_on_level_0(model)
   if range <= scale { rounding.two_to_grows(range, scale) }
   floor_is_power(model, scale, top + 1)
@@ -96,7 +93,6 @@ proof fn frame_is_located(game: Game, model: Model, unit: F64, top: Int, frame: 
   games.follows_model(game, model, frame)
   games.overflow_is_highest(game)
   locate_is_right(game, model, unit, game.at(frame), false)
-  locate_by_bits(game.at(frame) / unit, false, model.fraction_bits)
   models.floors_rise(model, 1, top + 1)
   if level >= 1 {
     inner = model.size() + found.2
@@ -104,13 +100,10 @@ proof fn frame_is_located(game: Game, model: Model, unit: F64, top: Int, frame: 
     models.floors_rise(model, min(level, top + 1), max(level, top + 1))
     models.level_ends(model, level)
     models.values_keep_order(model, level, inner, model.size())
-    models.values_keep_order(model, level, 2 * model.size(), inner + 1)
     if level <= top {
       own = model.places_in(level, number)
       models.frame_steps(model, frame)
       models.float_is_whole(model, level, number)
-      models.value_is_float(model, level, inner)
-      models.value_is_float(model, level, inner + 1)
       models.values_keep_order(model, level, own, places)
       models.values_keep_order(model, level, own, places + 1)
     }
@@ -132,10 +125,8 @@ proof fn final_value_is_right(game: Game, unit: F64, top: Int) {
   signed = if game.increment < 0.0 { -power } else { power }
   product = unit * F64(2 << top)
   game_has_model(game)
-  unfold game.is_sound()
   floor_is_power(model, scale, top + 1)
   floats.width_has_limits(width)
-  floats.width_has_limits(:f64)
   rounding.two_to_is_power(top + 1)
   rounding.two_to_is_power(scale + top + 1)
   rounding.exponents_add(scale, top + 1)
@@ -143,22 +134,18 @@ proof fn final_value_is_right(game: Game, unit: F64, top: Int) {
   floats.few_bits_are_exact(1, top + 1127)
   floats.converting(2 << top)
   prove exact(F64(2 << top)) == two_to(top + 1) * one() and F64(2 << top).is_finite()
-  prove exact(unit) * exact(F64(2 << top)) == signed * one() by { cases game.increment < 0.0 }
+  prove exact(unit) * exact(F64(2 << top)) == signed * one()
 
   // It's above the increment, so it's a whole number of subnormals.
   models.increment_is_on_level_0(model)
   models.floors_rise(model, 1, top + 1)
-  rounding.product_is_multiple(0, least_of(width))
   rounding.multiples_add(0, exact(game.increment), least_of(width))
   rounding.multiples_add(exact(game.increment), 0, least_of(width))
   power_is_stored(width, power, signed)
-  rounding.multiple_of_multiple(signed, least_of(width), least_of(:f64))
   floats.multiplying(unit, F64(2 << top), 0.0, signed)
   floats.storing(width, product)
-  unfold standard.stores_right(width, product)
   if not product.is_finite() {
     floats.exact_has_sign(product)
-    rounding.two_to_is_power(4000)
     rounding.two_to_grows(2150, 4000)
     power_is_stored(width, two_to(4000), exact(product))
   }
@@ -173,7 +160,6 @@ proof fn power_is_stored(width: Width, power: Int, signed: Int) {
 
   floats.width_has_limits(width)
   rounding.powers_divide(least_of(width), power)
-  rounding.multiples_add(power, power, least_of(width))
   floats.power_is_exact(power, size_of(width))
   floats.power_is_exact(power, size_of(:f64))
 }
@@ -210,10 +196,6 @@ proof fn level_fits(levels: Levels, level: Int, distance: Int) {
 
   claim 1 <= stride <= levels.size() and 0 <= distance * stride <= 1 << 58
   claim whole <= stride <= whole + 1 and levels.stride(level + 1) == (whole + 1) >> 1
-
-  strides.stride_fits(levels, level)
-  strides.strides_halve(levels, level)
-  strides.travel_fits(levels, level, distance)
 }
 
 // Whether real additions have brought a timer to this frame, from near zero.
@@ -255,7 +237,6 @@ proof fn start_is_right(game: Game, model: Model, unit: F64, top: Int, frame: In
   } else if found.0 < 0 {
     ends.starts_inward(model, level, offset + 1)
   } else {
-    models.stride_is_rounded_increment(model, level)
     ends.starts_outward(model, level, frame, offset, offset / stride)
   }
 }

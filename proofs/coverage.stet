@@ -20,7 +20,6 @@ proof fn estimate_is_timed(game: Game, model: Model, unit: F64, top: Int, frame:
   place = model.place(level)
   frame_is_located(game, model, unit, top, frame)
   games.follows_model(game, model, frame)
-  models.stride_is_rounded_increment(model, level)
   models.increment_is_on_level_0(model)
   models.floors_rise(model, 1, level)
   models.floors_rise(model, level + 1, top + 1)
@@ -28,7 +27,6 @@ proof fn estimate_is_timed(game: Game, model: Model, unit: F64, top: Int, frame:
   models.values_keep_order(model, level, model.size() + found.2, 2 * model.size())
   prove low * model.increment() <= 2 * number by {
     timing.stride_is_near_increment(model, level)
-    models.value_is_float(model, level, model.size() + found.2)
     mul_monotonic(model.increment(), 2 * stride * place, low)
     mul_monotonic(low * stride, model.size() + found.2, place)
   }
@@ -39,12 +37,8 @@ proof fn estimate_is_timed(game: Game, model: Model, unit: F64, top: Int, frame:
   }
 
   prove timing.is_near_after(model, distance, number) by {
-    unfold game.is_sound()
     floats.estimating(game.at(frame), game.increment, low, 2 << level)
-    unfold standard.estimates_right(game.at(frame), game.increment, low, 2 << level)
-    multiply_both_sides(exact(game.increment).abs(), model.increment(), distance)
     scaling_keeps_order(distance, low, model.increment())
-    scaling_keeps_order(distance, 2 << level, model.increment())
   }
 
   timing.is_timed_from(model, frame - distance, 0, frame)
@@ -76,8 +70,6 @@ proof fn frame_moves(course: Course, game: Game, freeze: Int, frame: Int) {
   models.never_turns_back(model, 5, frame)
   models.frame_steps(model, frame)
   models.step_is_near_increment(model, model.at(frame))
-  models.increment_is_on_level_0(model)
-  unfold timing.is_timed(model, course.origin)
 }
 
 proof fn line_is_found(course: Course, game: Game, freeze: Int, level: Int, side: Int, frame: Int) {
@@ -117,18 +109,15 @@ proof fn knows_outward(course: Course, game: Game, freeze: Int, level: Int, fram
     models.floors_rise(model, level + 1, 1 - course.first_outward)
   }
 
-  prove course.has_line(level, 0)
   frame_fits_line(course, game, freeze, level, 0, frame)
   frame_fits_line(course, game, freeze, level, 0, frame - 2)
   timing.stride_is_near_increment(model, level)
   models.level_ends(model, level)
   models.value_is_float(model, level, size + stride)
   if offset > stride {
-    models.value_is_float(model, level, size + offset)
     models.values_keep_order(model, level, size + offset, size + stride + 1)
     models.value_is_float(model, level, size + stride + 1)
     models.increment_is_on_level_0(model)
-    models.floors_rise(model, 1, level)
     timing.likely_level_is_near(model, frame - course.origin, level)
     line_is_found(course, game, freeze, level, 0, frame)
   }
@@ -148,7 +137,6 @@ proof fn knows_inward(course: Course, game: Game, freeze: Int, level: Int, frame
   models.floors_rise(model, 1, level)
   if first <= 0 { models.level_ends(model, 1 - first) }
   if level > first { models.floors_rise(model, first + 1, level) }
-  prove course.has_line(level, -1)
   frame_fits_line(course, game, freeze, level, -1, frame)
   models.level_ends(model, level)
   timing.likely_level_is_near(model, course.origin - frame, level)
@@ -198,7 +186,6 @@ proof fn knows_early_frame(course: Course, game: Game, freeze: Int, frame: Int) 
   claim course.knows(frame) or course.knows(frame - 1)
 
   first = course.first_outward
-  frame_moves(course, game, freeze, frame)
   frame_moves(course, game, freeze, frame - 1)
   if first <= 0 { models.floors_rise(model, 1, 1 - first) }
   level = level_of(model, -model.at(frame) - 1, first)
@@ -225,7 +212,6 @@ pub proof fn knows_recent_frame(course: Course, game: Game, freeze: Int, frame: 
     knows_high_frame(course, game, freeze, frame)
   } else {
     timing.floor_in_units(model, 5)
-    models.level_ends(model, 0)
     if model.at(frame - 40) >= -model.floor(1) { ends.gains_units(model, frame - 40, 40) }
     knows_early_frame(course, game, freeze, frame - 40)
   }

@@ -16,7 +16,6 @@ pub proof fn frames_are_in_order(game: Game, early: Int, late: Int) {
 
   if game.increment == 0.0 {
     games.zero_freezes(game)
-    games.frame_adds(game, 0)
     games.stays_frozen(game, 1, max(early, 1))
     games.stays_frozen(game, 1, max(late, 1))
   } else {
@@ -78,7 +77,6 @@ pub proof fn passing_meets(charted: Course, game: Game, freeze: Int, threshold: 
   claim meets(game, threshold, past)
 
   meeting_is_passing(game, threshold, freeze, 0)
-  meeting_is_passing(game, threshold, freeze, freeze)
   course.passing_is_right(
     charted,
     game,
@@ -86,7 +84,5 @@ pub proof fn passing_meets(charted: Course, game: Game, freeze: Int, threshold: 
     threshold.limit(),
     threshold is :at_least(_) | :at_most(_),
   )
-  meeting_is_passing(game, threshold, freeze, short)
-  meeting_is_passing(game, threshold, freeze, past)
   none_meets_between(game, threshold, short)
 }

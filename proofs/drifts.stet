@@ -19,11 +19,9 @@ proof fn stored_is_whole(number: F64, place: Int, width: Width) {
   unfold standard.stores_right(width, number)
   floats.width_has_limits(width)
   if place <= least_of(width) {
-    rounding.powers_divide(place, least_of(width))
     rounding.multiple_of_multiple(exact(width.round(number)), least_of(width), place)
   } else {
     rounding.powers_divide(least_of(width), place)
-    rounding.multiple_of_multiple(exact(number), place, least_of(width))
     rounding.rounded_is_multiple(exact(number), place, size_of(width))
   }
 }
@@ -36,9 +34,7 @@ proof fn sum_is_whole(a: F64, b: F64, place: Int, width: Width) {
   floats.adding(width, a, b)
   unfold standard.adds_right(width, a, b)
   if a.is_finite() {
-    floats.width_has_limits(width)
     rounding.multiples_add(exact(a), exact(b), place)
-    rounding.multiples_add(exact(a), exact(b), least_of(width))
     rounding.rounded_is_multiple(exact(a) + exact(b), place, size_of(width))
     floats.rounding_gives_float(widths.add(width, a, b), exact(a) + exact(b), width)
   }
@@ -53,10 +49,7 @@ pub proof fn value_is_whole(game: Game, start: F64, increment: F64, place: Int, 
   decreases frame
   claim is_whole(game.at(frame), place, game.width)
 
-  unfold game.is_sound()
-  games.frame_adds(game, max(frame - 1, 0))
   stored_is_whole(start, place, game.width)
-  stored_is_whole(increment, place, game.width)
   if frame > 0 {
     value_is_whole(game, start, increment, place, frame - 1)
     sum_is_whole(game.at(frame - 1), game.increment, place, game.width)

@@ -18,13 +18,9 @@ pub proof fn gains_units(model: Model, frame: Int, count: Int) {
   if count > 0 {
     unit = model.floor(0)
     gains_units(model, frame, count - 1)
-    models.frame_steps(model, frame + count - 1)
     models.level_ends(model, 0)
-    models.place_doubles(model, 0)
     rounding.two_to_is_power(model.fraction_bits)
     rounding.powers_multiply(model.size(), model.grain)
-    rounding.product_is_multiple(count - 2, unit)
-    mul_monotonic((count - 2).abs(), 2 * model.size(), unit)
     rounding.stays_exact((count - 2) * unit, unit, model.size())
     sum = model.at(frame + count - 1) + model.increment()
     rounding.rounding_keeps_order((count - 2) * unit, sum, model.size())
@@ -37,8 +33,6 @@ proof fn first_step_is_short(model: Model, level: Int, frame: Int, places: Int) 
   require model.at(frame - 1) <= model.floor(level), model.at(frame) == model.value(level, places)
   claim places <= model.size() + model.stride(level)
 
-  models.stride_is_rounded_increment(model, level)
-  models.frame_steps(model, frame - 1)
   models.next_keeps_order(model, model.at(frame - 1), model.floor(level))
   outward.takes_stride(model, level, 0)
   models.values_keep_order(model, level, model.size() + model.stride(level), places)
@@ -56,7 +50,6 @@ proof fn step_ends_steady(model: Model, level: Int, frame: Int, places: Int) {
   previous = model.at(frame - 1)
   models.stride_is_rounded_increment(model, level)
   models.frame_steps(model, frame - 1)
-  models.level_ends(model, level)
   models.values_keep_order(model, level, places, -size)
   if places > 0 and previous <= model.floor(level) {
     first_step_is_short(model, level, frame, places)
@@ -73,19 +66,16 @@ proof fn tie_rounds_to_even(model: Model, level: Int, from: Int, to: Int) {
   claim to % 2 == 0
 
   // The sum is within a place of its rounding, since the floats there would round to themselves.
-  sum = model.value(level, from) + model.increment()
   below = from + model.quarters(level) / 4
   even = if below % 2 == 0 { below } else { below + 1 }
   models.stride_is_rounded_increment(model, level)
-  for_neighbor(model, level, from, to - 1)
-  for_neighbor(model, level, from, to + 1)
+  keeps_side_of(model, level, from, to - 1)
+  keeps_side_of(model, level, from, to + 1)
   models.values_keep_order(model, level, to - 1, to)
-  models.values_keep_order(model, level, to, to + 1)
   models.lands_on(model, level, from, even)
-  models.values_keep_order(model, level, even, to)
 }
 
-proof fn for_neighbor(model: Model, level: Int, from: Int, places: Int) {
+proof fn keeps_side_of(model: Model, level: Int, from: Int, places: Int) {
   require model.is_valid(), 1 <= level < 59, places.abs() <= 2 * model.size()
 
   spec quarters = 4 * from + model.quarters(level)
@@ -109,7 +99,6 @@ pub proof fn starts_inward(model: Model, level: Int, offset: Int) {
 
   step_ends_steady(model, level, 1, -model.size() - offset)
   models.level_ends(model, level)
-  models.values_keep_order(model, level, -model.size() - offset, -2 * model.size())
 }
 
 // A start partway along a level is extended back by `count` strides, to the level's near end.
@@ -127,23 +116,16 @@ pub proof fn starts_outward(model: Model, level: Int, frame: Int, offset: Int, c
   size = model.size()
   models.floors_rise(model, 1, level)
   models.level_ends(model, level)
-  models.frame_steps(model, frame)
-  scaling_keeps_order(count, 0, stride)
-  scaling_keeps_order(count, 1, stride)
   if count == 0 {
     outward.arrival_enters(model, level, frame, offset)
   } else if frame == 1 {
     step_ends_steady(model, level, 1, size + offset)
     outward.strides_stay_steady(model, level, first, count)
     models.values_keep_order(model, level, size + offset, 2 * size)
-    unfold outward.enters(model, level, frame - count, first)
   } else {
     first_step_is_short(model, level, frame, size + offset)
-    prove count == 1 and first == 0
     outward.takes_stride(model, level, 0)
     models.frame_steps(model, frame - 2)
-    models.values_keep_order(model, level, size, size + stride)
-    unfold outward.enters(model, level, frame - count, first)
   }
 }
 
@@ -165,13 +147,9 @@ proof fn strides_end(model: Model) {
   claim 2 * model.increment() < model.place(last + 1)
 
   models.stride_is_rounded_increment(model, last)
-  unfold model.quarters(last)
   prove model.quarters(last) < 4
   models.increment_is_on_level_0(model)
-  models.level_ends(model, 0)
-  models.place_doubles(model, last - 1)
   models.place_doubles(model, last)
-  rounding.two_to_is_power(last - 1)
 }
 
 proof fn model_stops(game: Game, model: Model, top: Int, frame: Int) {
@@ -193,7 +171,6 @@ proof fn model_stops(game: Game, model: Model, top: Int, frame: Int) {
     models.place_doubles(model, far)
     models.step_is_near_increment(model, number)
     rounding.rounded_is_multiple(number, place, size)
-    rounding.product_is_multiple(-size, place)
     rounding.multiples_add(number, -size * place, place)
     rounding.rounded_is_multiple(number + model.increment(), place, size)
     rounding.multiples_add(number, model.next(number), place)
@@ -231,7 +208,6 @@ pub proof fn rising_changes(game: Game, model: Model, frame: Int) {
   claim game.changes_on(frame)
 
   games.follows_model(game, model, frame - 1)
-  games.follows_model(game, model, frame)
 }
 
 pub proof fn freezes_at_top(game: Game, model: Model, top: Int, frame: Int, value: F64) {

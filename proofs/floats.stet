@@ -7,22 +7,16 @@ import ../widths { Width }
 pub proof fn storing(width: Width, number: F64) {
   require floats_are_standard()
   claim standard.stores_right(width, number)
-
-  unfold floats_are_standard()
 }
 
 pub proof fn adding(width: Width, a: F64, b: F64) {
   require floats_are_standard()
   claim standard.adds_right(width, a, b)
-
-  unfold floats_are_standard()
 }
 
 pub proof fn calculating(a: F64, b: F64, c: F64) {
   require floats_are_standard()
   claim standard.calculates_right(a, b, c)
-
-  unfold floats_are_standard()
 }
 
 pub proof fn dividing(a: F64, b: F64) {
@@ -35,8 +29,6 @@ pub proof fn dividing(a: F64, b: F64) {
 pub proof fn estimating(a: F64, b: F64, low: Size, high: Size) {
   require floats_are_standard()
   claim standard.estimates_right(a, b, low, high)
-
-  unfold floats_are_standard()
 }
 
 // The exact value of a float's bits, without its sign.
@@ -60,15 +52,7 @@ pub proof fn magnitude_fits(bits: Int) {
   claim magnitude(bits) < two_to(field + 104) and (magnitude(bits) == 0) == (bits == 0)
   claim magnitude(bits) >= if field == 0 { 0 } else { two_to(field + 103) }
 
-  fraction = bits % (1 << 52)
-  unfold magnitude(bits)
   rounding.two_to_is_power(52)
-  rounding.two_to_is_power(53)
-  rounding.two_to_is_power(104)
-  rounding.exponents_add(52, field + 51)
-  rounding.exponents_add(53, field + 51)
-  scaling_keeps_order((1 << 52) + fraction, 1 << 52, two_to(field + 51))
-  scaling_keeps_order((1 << 52) + fraction, 1 << 53, two_to(field + 51))
 }
 
 pub proof fn magnitudes_rise(low: Int, high: Int) {
@@ -78,16 +62,9 @@ pub proof fn magnitudes_rise(low: Int, high: Int) {
   field = low / (1 << 52)
   magnitude_fits(low)
   if high == 2047 << 52 {
-    unfold magnitude(high)
     rounding.two_to_grows(field + 104, 4000)
   } else if field < high / (1 << 52) {
     magnitude_fits(high)
-    rounding.two_to_grows(field + 104, high / (1 << 52) + 103)
-  } else {
-    unfold magnitude(low)
-    unfold magnitude(high)
-    scaling_keeps_order(low % (1 << 52), high % (1 << 52), two_to(52))
-    scaling_keeps_order(low % (1 << 52), high % (1 << 52), two_to(field + 51))
   }
 }
 
@@ -105,8 +82,6 @@ pub proof fn exact_by_bits(float: F64) {
     magnitude(bits) == two_to(4000)
   }
 
-  unfold exact(float)
-  unfold magnitude(bits)
   if bits < 2047 << 52 {
     magnitude_fits(bits)
     rounding.two_to_grows(bits / (1 << 52) + 104, 2150)
@@ -121,9 +96,6 @@ pub proof fn exact_has_sign(float: F64) {
   claim float.is_finite() or exact(float).abs() == two_to(4000)
 
   exact_by_bits(float)
-  exact_by_bits(-float)
-  exact_by_bits(float.abs())
-  rounding.two_to_grows(2150, 4000)
 }
 
 pub proof fn exact_keeps_order(a: F64, b: F64) {
@@ -144,9 +116,6 @@ pub proof fn width_has_limits(width: Width) {
 
   least = 1127 - widths.max_exponent(width) - widths.fraction_bits(width)
   rounding.two_to_is_power(least)
-  rounding.two_to_is_power(52)
-  rounding.two_to_is_power(1127 + widths.max_exponent(width))
-  rounding.two_to_grows(52, least)
   rounding.two_to_grows(1127 + widths.max_exponent(width), 2150)
   rounding.powers_divide(least_of(:f64), least_of(width))
 }
@@ -172,33 +141,22 @@ pub proof fn few_bits_are_exact(count: Int, exponent: Int) {
 
   width_has_limits(:f64)
   rounding.two_to_is_power(exponent)
-  rounding.two_to_is_power(53)
-  rounding.two_to_grows(52, exponent)
-  rounding.product_is_multiple(count, two_to(exponent))
-  mul_monotonic(count.abs(), 1 << 53, two_to(exponent))
   rounding.stays_exact(number, two_to(exponent), 1 << 52)
   rounding.exponents_add(53, exponent)
   rounding.two_to_grows(53 + exponent, 2150)
   rounding.powers_divide(least_of(:f64), two_to(exponent))
-  rounding.multiple_of_multiple(number, two_to(exponent), least_of(:f64))
 }
 
 pub proof fn power_is_exact(power: Int, size: Int) {
   require is_power(power), rounding.is_size(size)
   claim rounded(power, size) == power and rounded(-power, size) == -power
 
-  rounding.product_is_multiple(1, power)
-  mul_monotonic(1, 2 * size, power)
   rounding.stays_exact(power, power, size)
-  rounding.rounding_is_symmetric(power, size)
 }
 
 pub proof fn converting(count: Int) {
   require floats_are_standard(), count.abs() < 1 << 63
   claim standard.is_rounding(F64(count), count * one(), :f64)
-
-  unfold floats_are_standard()
-  unfold standard.converts_right(count)
 }
 
 pub proof fn multiplying(a: F64, b: F64, c: F64, product: Int) {
@@ -208,8 +166,6 @@ pub proof fn multiplying(a: F64, b: F64, c: F64, product: Int) {
   claim standard.is_rounding(a.mul_add(b, c), product + exact(c), :f64)
 
   calculating(a, b, c)
-  rounding.product_is_multiple(product, one())
-  unfold standard.calculates_right(a, b, c)
 }
 
 // A width's float is an F64's too.
@@ -227,19 +183,13 @@ pub proof fn is_wide_float(float: F64) {
   prove exact(float) == signed * place
   width_has_limits(:f64)
   rounding.two_to_is_power(max(field, 1) + 51)
-  rounding.two_to_grows(52, max(field, 1) + 51)
-  rounding.product_is_multiple(signed, place)
-  mul_monotonic(count, 1 << 53, place)
   rounding.stays_exact(exact(float), place, 1 << 52)
   rounding.powers_divide(least_of(:f64), place)
-  rounding.multiple_of_multiple(exact(float), place, least_of(:f64))
 }
 
 pub proof fn power_by_bits(float: F64, exponent: Int) {
   require -1022 <= exponent <= 1023, float.bits() == (1023 + exponent) << 52
   claim float.is_finite() and exact(float) == two_to(1126 + exponent)
 
-  unfold exact(float)
-  rounding.two_to_is_power(52)
   rounding.exponents_add(52, 1074 + exponent)
 }

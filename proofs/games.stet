@@ -15,11 +15,8 @@ pub proof fn stored_game_is_sound(start: F64, increment: F64, width: Width) {
 
   claim game.is_sound()
 
-  unfold game.is_sound()
   floats.storing(width, start)
   floats.storing(width, increment)
-  unfold standard.stores_right(width, start)
-  unfold standard.stores_right(width, increment)
 }
 
 // A float's exact value, measured in the direction that the timer moves.
@@ -51,14 +48,10 @@ proof fn adds_as_model_does(game: Game, model: Model, float: F64, number: Int) {
   claim game.holds(widths.add(game.width, float, game.increment), model.next(number))
 
   width = game.width
-  unfold game.is_sound()
   floats.adding(width, float, game.increment)
-  unfold standard.adds_right(width, float, game.increment)
   models.step_is_near_increment(model, number)
-  floats.width_has_limits(width)
   if number < range_of(width) {
     sum = exact(float) + exact(game.increment)
-    prove model.size() == size_of(width)
     rounding.rounding_is_symmetric(sum, size_of(width))
     rounding.multiples_add(exact(float), exact(game.increment), least_of(width))
     floats.rounding_gives_float(widths.add(width, float, game.increment), sum, width)
@@ -70,13 +63,8 @@ pub proof fn follows_model(game: Game, model: Model, frame: Int) {
   decreases frame
   claim game.holds(game.at(frame), model.at(frame)) and not game.at(frame).is_nan()
 
-  unfold game.at(frame)
-  if frame == 0 {
-    unfold game.is_sound()
-    models.frame_steps(model, 0)
-  } else {
+  if frame > 0 {
     follows_model(game, model, frame - 1)
-    models.frame_steps(model, frame - 1)
     adds_as_model_does(game, model, game.at(frame - 1), model.at(frame - 1))
   }
 }
@@ -86,7 +74,6 @@ pub proof fn overflow_is_highest(game: Game) {
 
   floats.exact_has_sign(game.overflow())
   floats.width_has_limits(game.width)
-  rounding.two_to_grows(2150, 4000)
 }
 
 pub proof fn never_turns_back(game: Game, model: Model, early: Int, late: Int) {
@@ -112,9 +99,6 @@ pub proof fn frame_adds(game: Game, frame: Int) {
   require frame >= 0
   claim identical(game.at(frame + 1), widths.add(game.width, game.at(frame), game.increment))
   claim identical(game.at(0), game.start)
-
-  unfold game.at(0)
-  unfold game.at(frame + 1)
 }
 
 pub proof fn stays_frozen(game: Game, frozen: Int, frame: Int) {
@@ -122,24 +106,14 @@ pub proof fn stays_frozen(game: Game, frozen: Int, frame: Int) {
   decreases frame
   claim identical(game.at(frame), game.at(frozen))
 
-  if frozen < frame {
-    stays_frozen(game, frozen, frame - 1)
-    frame_adds(game, frozen)
-    frame_adds(game, frame - 1)
-  }
+  if frozen < frame { stays_frozen(game, frozen, frame - 1) }
 }
 
 pub proof fn changes_until_frozen(game: Game, frozen: Int, value: F64, frame: Int) {
   require game.freezes(frozen, value), frame >= 1
   claim game.changes_on(frame) == (frame <= frozen)
 
-  if frame > frozen {
-    stays_frozen(game, frozen, frame)
-    stays_frozen(game, frozen, frame - 1)
-  } else if not game.changes_on(frame) {
-    stays_frozen(game, frame - 1, frozen)
-    stays_frozen(game, frame - 1, frozen - 1)
-  }
+  if frame <= frozen and not game.changes_on(frame) { stays_frozen(game, frame - 1, frozen - 1) }
 }
 
 // Adding zero can only change a zero's sign, and only once.
@@ -147,9 +121,6 @@ pub proof fn zero_freezes(game: Game) {
   require game.is_sound(), game.increment == 0.0
   claim not game.changes_on(2) and game.at(1) == game.start
 
-  unfold game.is_sound()
-  frame_adds(game, 0)
-  frame_adds(game, 1)
   adds_zero(game.width, game.start, game.increment)
   adds_zero(game.width, game.at(1), game.increment)
 }
@@ -163,7 +134,6 @@ proof fn adds_zero(width: Width, float: F64, zero: F64) {
   claim identical(sum, if float == 0.0 and zero.bits() == 0 { 0.0 } else { float })
 
   floats.adding(width, float, zero)
-  unfold standard.adds_right(width, float, zero)
   floats.exact_has_sign(zero)
   floats.exact_has_sign(float)
   floats.exact_keeps_order(sum, float)

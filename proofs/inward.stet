@@ -54,7 +54,6 @@ proof fn takes_strides(model: Model, level: Int, frame: Int, offset: Int, count:
     takes_strides(model, level, frame, offset, count - 1)
     models.stride_is_rounded_increment(model, level)
     models.lands_on(model, level, -model.size() - last - model.stride(level), -model.size() - last)
-    models.frame_steps(model, frame + count - 1)
   }
 }
 
@@ -70,7 +69,6 @@ proof fn steps_down(model: Model, level: Int, frame: Int, offset: Int) {
   size = model.size()
   from = -2 * (size + offset)
   unfold leaves(model, level + 1, frame, offset)
-  models.frame_steps(model, frame)
   models.stride_is_rounded_increment(model, level)
   models.value_is_float(model, level, -size - offset)
   models.level_ends(model, level)
@@ -84,14 +82,12 @@ proof fn steps_down(model: Model, level: Int, frame: Int, offset: Int) {
   }
 
   models.values_keep_order(model, level, from, -2 * size)
-  models.values_keep_order(model, level, ahead - 2 * size, -2 * size)
 }
 
 pub proof fn enters_level_below(model: Model, level: Int, frame: Int, offset: Int) {
   require model.is_valid(), 1 <= level < 59, leaves(model, level + 1, frame, offset)
   claim enters(model, level, frame + 1, model.size() - max(model.stride(level) - 2 * offset, 0))
 
-  unfold leaves(model, level + 1, frame, offset)
   models.stride_is_rounded_increment(model, level)
   steps_down(model, level, frame, offset)
 }
@@ -105,8 +101,6 @@ proof fn frame_fits(model: Model, level: Int, entry: Int, offset: Int, count: In
 
   claim fits(model, level, offset - (frame - entry) * stride, model.at(frame))
 
-  scaling_keeps_order(frame - entry, 0, stride)
-  scaling_keeps_order(frame - entry, count, stride)
   if frame < entry {
     models.never_turns_back(model, frame, entry - 1)
   } else if frame <= entry + count {
@@ -126,11 +120,8 @@ pub proof fn leap_is_right(model: Model, level: Int, entry: Int, offset: Int, co
 
   claim leaves(model, level, entry + count, last) and is_line(model, level, entry + count, last)
 
-  scaling_keeps_order(count, 0, stride)
   takes_strides(model, level, entry, offset, count)
-  unfold leaves(model, level, entry + count, last)
   steps_down(model, level - 1, entry + count, last)
-  unfold is_line(model, level, entry + count, last)
   prove every frame in 1..horizon {
     fits(model, level, last + (entry + count - frame) * stride, model.at(frame))
   } by {
@@ -142,8 +133,6 @@ pub proof fn line_gives(model: Model, level: Int, origin: Int, intercept: Int, f
   require is_line(model, level, origin, intercept), 1 <= frame < horizon
   claim fits(model, level, intercept + (origin - frame) * model.stride(level), model.at(frame))
   claim intercept <= model.stride(level)
-
-  unfold is_line(model, level, origin, intercept)
 }
 
 pub proof fn line_extends(model: Model, level: Int, last: Int, offset: Int, origin: Int) {
@@ -153,15 +142,6 @@ pub proof fn line_extends(model: Model, level: Int, last: Int, offset: Int, orig
   require is_line(model, level, last, offset), last <= origin
 
   claim is_line(model, level, origin, intercept)
-
-  line_gives(model, level, last, offset, 1)
-  mul_nonnegative(origin - last, stride)
-  unfold is_line(model, level, origin, intercept)
-  prove every frame in 1..horizon {
-    fits(model, level, intercept + (origin - frame) * stride, model.at(frame))
-  } by {
-    line_gives(model, level, last, offset, frame)
-  }
 }
 
 proof fn adds_exactly(model: Model, frame: Int, from: Int, count: Int) {
@@ -176,7 +156,6 @@ proof fn adds_exactly(model: Model, frame: Int, from: Int, count: Int) {
   if count > 0 {
     adds_exactly(model, frame, from, count - 1)
     models.lands_near_zero(model, last - model.grains())
-    models.frame_steps(model, frame + count - 1)
   }
 }
 
@@ -195,7 +174,6 @@ pub proof fn crosses_zero(model: Model, frame: Int, offset: Int, count: Int, bey
   claim model.at(frame + count) <= model.floor(1)
   claim model.at(frame + count + 1) == model.value(1, size + up)
 
-  unfold leaves(model, 1, frame, offset)
   models.stride_is_rounded_increment(model, 0)
   models.stride_is_rounded_increment(model, 1)
   scaling_keeps_order(count, 2, grains)
@@ -206,13 +184,10 @@ pub proof fn crosses_zero(model: Model, frame: Int, offset: Int, count: Int, bey
   first = max(grains - 2 * offset, 0) - 2 * size
   slip = first - (grains - 2 * offset - 2 * size)
   last = first + (count - 1) * grains
-  prove slip == 0 or (slip == 1 and grains % 4 == 3 and (beyond % 4 == 0 or beyond % 4 == 3)) by {
-    cases count == 2, count == 3
-  }
+  prove slip == 0 or (slip == 1 and grains % 4 == 3 and (beyond % 4 == 0 or beyond % 4 == 3))
 
   adds_exactly(model, frame + 1, first, count - 1)
   models.lands_above(model, 0, last, size + up)
-  models.frame_steps(model, frame + count)
   models.level_ends(model, 0)
   models.values_keep_order(model, 0, 2 * size, last)
   outward.arrival_enters(model, 1, frame + count + 1, up)

@@ -70,24 +70,13 @@ pub proof fn place_doubles(model: Model, level: Int) {
   claim model.place(0) == model.grain and model.place(level) == model.grain * two_to(level)
 
   rounding.two_to_is_power(0)
-  rounding.two_to_is_power(1)
-  rounding.two_to_is_power(level)
-  rounding.exponents_add(level, 1)
   rounding.powers_multiply(model.grain, two_to(level))
-  unfold model.place(0)
-  unfold model.place(level)
-  unfold model.place(level + 1)
 }
 
 pub proof fn values_keep_order(model: Model, level: Int, a: Int, b: Int) {
   require model.is_valid(), level >= 0
   claim (model.value(level, a) < model.value(level, b)) == (a < b)
   claim (model.value(level, a) == model.value(level, b)) == (a == b)
-
-  place_doubles(model, level)
-  unfold model.value(level, a)
-  unfold model.value(level, b)
-  scaling_keeps_order(a, b, model.place(level))
 }
 
 pub proof fn value_is_float(model: Model, level: Int, places: Int) {
@@ -98,13 +87,7 @@ pub proof fn value_is_float(model: Model, level: Int, places: Int) {
   claim if places.abs() <= 2 * model.size() { model.is_float(model.value(level, places)) }
 
   place_doubles(model, level)
-  unfold model.value(level, places)
-  unfold model.value(level, -places)
-  unfold model.value(level + 1, places)
-  unfold model.value(level, 2 * places)
   if places.abs() <= 2 * model.size() {
-    rounding.product_is_multiple(places, model.place(level))
-    mul_monotonic(places.abs(), 2 * model.size(), model.place(level))
     rounding.stays_exact(model.value(level, places), model.place(level), model.size())
   }
 }
@@ -120,11 +103,7 @@ pub proof fn level_ends(model: Model, level: Int) {
   claim model.value(level, 2 * size) == 2 * floor and model.value(level, -2 * size) == -2 * floor
   claim model.value(level, -size) == -floor and model.is_float(floor) and model.is_float(-floor)
 
-  place_doubles(model, level)
   value_is_float(model, level, size)
-  value_is_float(model, level, -size)
-  value_is_float(model, level, 2 * size)
-  mul_monotonic(1, size, model.place(level))
 }
 
 pub proof fn floors_rise(model: Model, low: Int, high: Int) {
@@ -133,7 +112,6 @@ pub proof fn floors_rise(model: Model, low: Int, high: Int) {
   claim 0 < model.floor(low) <= model.floor(high)
   claim low == high or 2 * model.floor(low) <= model.floor(high)
 
-  level_ends(model, low)
   if low < high {
     floors_rise(model, low, high - 1)
     level_ends(model, high - 1)
@@ -145,8 +123,6 @@ pub proof fn increment_is_on_level_0(model: Model) {
   claim 0 < model.floor(0) <= model.increment() < model.floor(1) == 2 * model.floor(0)
 
   level_ends(model, 0)
-  values_keep_order(model, 0, model.grains(), model.size())
-  values_keep_order(model, 0, model.grains(), 2 * model.size())
 }
 
 // A step never goes back, and if it moves at all, it's within a factor of two of the increment.
@@ -157,7 +133,6 @@ pub proof fn step_is_near_increment(model: Model, number: Int) {
 
   claim 0 <= step <= 2 * model.increment() and (step == 0 or model.increment() <= 2 * step)
 
-  increment_is_on_level_0(model)
   rounding.no_float_is_nearer(number + model.increment(), number, model.size())
 }
 
@@ -166,9 +141,6 @@ pub proof fn frame_steps(model: Model, frame: Int) {
   claim model.is_float(model.at(frame)) and model.at(frame + 1) == model.next(model.at(frame))
   claim model.at(frame) <= model.at(frame + 1) and model.at(0) == model.start
 
-  unfold model.at(0)
-  unfold model.at(frame)
-  unfold model.at(frame + 1)
   rounding.rounded_is_float(model.at(frame - 1) + model.increment(), model.size())
   step_is_near_increment(model, model.at(frame))
 }
@@ -181,7 +153,6 @@ pub proof fn never_turns_back(model: Model, early: Int, late: Int) {
 
   if early < late {
     never_turns_back(model, early, late - 1)
-    frame_steps(model, early)
     frame_steps(model, late - 1)
   }
 }
@@ -205,9 +176,5 @@ pub proof fn float_is_whole(model: Model, level: Int, number: Int) {
   claim number == model.value(level, model.places_in(level, number))
 
   place_doubles(model, level)
-  level_ends(model, level)
   rounding.rounded_is_multiple(number, model.place(level), model.size())
-  rounding.multiple_is_product(number, model.place(level))
-  unfold model.places_in(level, number)
-  value_is_float(model, level, model.places_in(level, number))
 }

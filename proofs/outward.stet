@@ -96,7 +96,6 @@ proof fn takes_strides(model: Model, level: Int, frame: Int, offset: Int, count:
   if count > 0 {
     takes_strides(model, level, frame, offset, count - 1)
     takes_stride(model, level, last - model.stride(level))
-    models.frame_steps(model, frame + count)
   }
 }
 
@@ -129,7 +128,6 @@ pub proof fn tie_is_joined(model: Model, level: Int, frame: Int, offset: Int) {
   if not model.is_steady(level, offset) {
     size = model.size()
     unfold enters(model, level, frame, offset)
-    unfold enters(model, level, frame, even)
     models.stride_is_rounded_increment(model, level)
     prove frame >= 1 and 0 <= even <= model.stride(level) and even < size and even % 2 == 0
     if offset + model.whole(level) < size {
@@ -149,12 +147,7 @@ pub proof fn arrival_enters(model: Model, level: Int, frame: Int, offset: Int) {
   require frame == 1 or model.at(frame - 1) <= model.floor(level)
   claim enters(model, level, frame, offset)
 
-  size = model.size()
-  unfold enters(model, level, frame, offset)
-  models.frame_steps(model, frame)
   models.level_ends(model, level)
-  models.values_keep_order(model, level, size + model.stride(level), size + offset)
-  models.values_keep_order(model, level, size + offset, 2 * size)
 }
 
 // A level's frames, from its entry to the first one beyond it.
@@ -172,13 +165,9 @@ proof fn frame_is_on_level(model: Model, level: Int, entry: Int, offset: Int, fr
   stride = model.stride(level)
   first = max(entry, 1)
   first_offset = offset + (first - entry) * stride
-  unfold enters(model, level, entry, offset)
   models.stride_is_rounded_increment(model, level)
-  strides_stay_steady(model, level, offset, first - entry)
-  prove here == first_offset + (frame - first) * stride
   takes_strides(model, level, first, first_offset, frame - first)
   models.level_ends(model, level)
-  models.values_keep_order(model, level, size + stride, size + here)
   models.values_keep_order(model, level, size + here, 2 * size)
 }
 
@@ -205,15 +194,11 @@ proof fn frame_fits(model: Model, level: Int, entry: Int, offset: Int, exit: Int
   claim fits(model, level, here, model.at(frame))
 
   if frame < entry {
-    unfold enters(model, level, entry, offset)
-    scaling_keeps_order(frame - entry, 0, stride)
     models.never_turns_back(model, frame, entry - 1)
     models.level_ends(model, level)
-    models.values_keep_order(model, level, model.size(), model.size() + stride)
   } else if here < model.size() {
     frame_is_on_level(model, level, entry, offset, frame)
   } else {
-    scaling_keeps_order(frame - entry, exit - 1 - entry, stride)
     models.never_turns_back(model, exit, frame)
   }
 }
@@ -241,20 +226,11 @@ pub proof fn leap_is_right(
 
   entry = origin + distance
   up = step_up(model, level, gap)
-  prove exit - 1 >= max(entry, 1) by {
-    unfold enters(model, level, entry, offset)
-    scaling_keeps_order(frames - 1, max(entry, 1) - entry, stride)
-  }
 
   frame_is_on_level(model, level, entry, offset, exit - 1)
   steps_up(model, level, gap)
   models.level_ends(model, level)
-  models.values_keep_order(model, level + 1, model.size() + up, model.size())
-  prove reaches(model, level + 1, exit)
   arrival_enters(model, level + 1, exit, up)
-  prove offset <= stride by { unfold enters(model, level, entry, offset) }
-  mul_nonnegative(distance, stride)
-  unfold is_line(model, level, origin, offset - distance * stride)
   prove every frame in 1..horizon {
     fits(model, level, offset - distance * stride + (frame - origin) * stride, model.at(frame))
   } by {
@@ -266,6 +242,4 @@ pub proof fn line_gives(model: Model, level: Int, origin: Int, intercept: Int, f
   require is_line(model, level, origin, intercept), 1 <= frame < horizon
   claim fits(model, level, intercept + (frame - origin) * model.stride(level), model.at(frame))
   claim intercept <= model.stride(level)
-
-  unfold is_line(model, level, origin, intercept)
 }

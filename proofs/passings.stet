@@ -128,14 +128,11 @@ proof fn line_passing_is_right(
   frame = if side < 0 { course.origin - steps } else { course.origin + 1 + steps }
   short = if offset <= stride { max(frame - 3, 0) } else { max(frame, 1) - 1 }
   past = if offset <= stride { short + 8 } else { short + 1 }
-  prove steps.abs() <= 1 << 60
   prove course.passing(limit, is_inclusive)
     == if offset <= stride { Passing.soon_after(short) } else { :on(past) }
   passes_with_line(course, game, freeze, limit, is_inclusive, past)
-  scaling_keeps_order(past, if offset <= stride { frame + 5 } else { frame }, stride)
   if short > 0 {
     passes_with_line(course, game, freeze, limit, is_inclusive, short)
-    multiply_both_sides(short, if offset <= stride { frame - 3 } else { frame - 1 }, stride)
   }
 }
 
@@ -167,10 +164,8 @@ proof fn other_passing_is_right(
     prove passing == :soon_after(last)
     ends.gains_units(model, last + 1, 7)
     models.level_ends(model, 0)
-    passes_with_model(course, game, freeze, limit, is_inclusive, last)
     passes_with_model(course, game, freeze, limit, is_inclusive, last + 8)
   } else if side == 0 and level >= 1 and level > course.top() {
-    prove passing == :on_overflow
     limit_is_on_level(bar, model, side, level, offset, course.top() + 1)
     passes_with_model(course, game, freeze, limit, is_inclusive, freeze - 1)
   } else {
@@ -185,7 +180,6 @@ proof fn other_passing_is_right(
     )
     models.never_turns_back(model, 1, 8)
     models.never_turns_back(model, 5, 8)
-    prove bar.is_passed_by(model.at(8))
     passes_with_model(course, game, freeze, limit, is_inclusive, 8)
   }
 }
@@ -204,7 +198,6 @@ proof fn limit_is_on_level(
   claim if side < 0 and level >= other { limit.is_passed_by(-model.floor(other)) }
 
   near = level.clamp(1, 59)
-  models.level_ends(model, near)
   models.values_keep_order(model, near, model.size() + offset, model.size())
   models.values_keep_order(model, near, 2 * model.size(), model.size() + offset + 1)
   models.floors_rise(model, min(near, other), max(near, other))

@@ -19,40 +19,22 @@ pub spec fn is_multiple(number: Int, place: Int) -> Bool {
 pub proof fn product_is_multiple(count: Int, place: Int) {
   require place >= 1
   claim is_multiple(count * place, place) and count * place / place == count
-
-  unfold is_multiple(count * place, place)
-  mul_nonnegative(count.abs(), place)
-  division_is_unique(count.abs() * place, place, count.abs(), 0)
 }
 
 pub proof fn multiple_is_product(number: Int, place: Int) {
   require is_multiple(number, place)
   claim place >= 1 and number == number / place * place
-
-  unfold is_multiple(number, place)
 }
 
 pub proof fn multiples_add(a: Int, b: Int, place: Int) {
   require is_multiple(a, place), is_multiple(b, place)
   claim is_multiple(a + b, place) and is_multiple(a - b, place) and is_multiple(-a, place)
   claim if a < b { a + place <= b }
-
-  multiple_is_product(a, place)
-  multiple_is_product(b, place)
-  product_is_multiple(a / place + b / place, place)
-  product_is_multiple(a / place - b / place, place)
-  product_is_multiple(-(a / place), place)
-  scaling_keeps_order(a / place, b / place, place)
 }
 
 pub proof fn multiple_of_multiple(number: Int, coarse: Int, fine: Int) {
   require is_multiple(number, coarse), is_multiple(coarse, fine)
   claim is_multiple(number, fine)
-
-  multiple_is_product(number, coarse)
-  multiple_is_product(coarse, fine)
-  multiply_both_sides(coarse, coarse / fine * fine, number / coarse)
-  product_is_multiple(number / coarse * (coarse / fine), fine)
 }
 
 pub proof fn powers_multiply(a: Int, b: Int) {
@@ -60,12 +42,7 @@ pub proof fn powers_multiply(a: Int, b: Int) {
   decreases a
   claim is_power(a * b)
 
-  unfold is_power(a)
-  if a > 1 {
-    powers_multiply(a / 2, b)
-    multiply_both_sides(a, 2 * (a / 2), b)
-    unfold is_power(a * b)
-  }
+  if a > 1 { powers_multiply(a / 2, b) }
 }
 
 pub proof fn powers_divide(fine: Int, coarse: Int) {
@@ -73,17 +50,7 @@ pub proof fn powers_divide(fine: Int, coarse: Int) {
   decreases fine
   claim is_multiple(coarse, fine) and (fine == coarse or 2 * fine <= coarse)
 
-  unfold is_power(fine)
-  unfold is_power(coarse)
-  if fine == 1 {
-    product_is_multiple(coarse, 1)
-  } else {
-    powers_divide(fine / 2, coarse / 2)
-    multiple_is_product(coarse / 2, fine / 2)
-    ratio = coarse / 2 / (fine / 2)
-    multiply_both_sides(fine, 2 * (fine / 2), ratio)
-    product_is_multiple(ratio, fine)
-  }
+  if fine > 1 { powers_divide(fine / 2, coarse / 2) }
 }
 
 pub proof fn two_to_is_power(exponent: Int) {
@@ -91,12 +58,7 @@ pub proof fn two_to_is_power(exponent: Int) {
   decreases exponent
   claim is_power(two_to(exponent)) and two_to(exponent) == 1 << exponent
 
-  unfold two_to(exponent)
-  unfold is_power(two_to(exponent))
-  if exponent > 0 {
-    two_to_is_power(exponent - 1)
-    shift_of_sum(exponent - 1, 1)
-  }
+  if exponent > 0 { two_to_is_power(exponent - 1) }
 }
 
 pub proof fn exponents_add(a: Int, b: Int) {
@@ -104,21 +66,11 @@ pub proof fn exponents_add(a: Int, b: Int) {
   claim two_to(a + b) == two_to(a) * two_to(b)
 
   two_to_is_power(a)
-  two_to_is_power(b)
-  two_to_is_power(a + b)
-  shift_of_sum(a, b)
 }
 
 pub proof fn two_to_grows(low: Int, high: Int) {
   require 0 <= low <= high
   claim two_to(low) <= two_to(high) and (low == high or 2 * two_to(low) <= two_to(high))
-
-  exponents_add(high - low, low)
-  two_to_is_power(high - low)
-  if low < high {
-    shift_of_sum(high - low - 1, 1)
-    mul_monotonic(2, two_to(high - low), two_to(low))
-  }
 }
 
 pub spec fn is_size(size: Int) -> Bool { size >= 2 and size % 2 == 0 }
@@ -142,12 +94,7 @@ proof fn place_fits(magnitude: Int, size: Int) {
 
   claim has_place(magnitude, place, size) and magnitude < 2 * size * place
 
-  unfold place_of(magnitude, size)
-  unfold is_power(place)
-  if magnitude >= 2 * size {
-    place_fits(magnitude / 2, size)
-    multiply_both_sides(place, 2 * place_of(magnitude / 2, size), size)
-  }
+  if magnitude >= 2 * size { place_fits(magnitude / 2, size) }
 }
 
 // Gives a number's place, and the count of those that it's rounded to.
@@ -172,20 +119,11 @@ pub proof fn rounding_is_nearest(number: Int, size: Int) {
   claim if number < 0 { count <= 0 } else { count >= 0 }
 
   place_fits(number.abs(), size)
-  unfold rounded(number, size)
-  unfold count_in(number, size)
-  unfold nearest_count(number.abs(), place)
-  quotient_bound(number.abs(), place, 2 * size)
-  quotient_bound(number.abs(), place, size)
 }
 
 proof fn nearest_is_unique(a: Int, b: Int, place: Int, number: Int) {
   require place >= 1, is_nearest(a, place, number), is_nearest(b, place, number)
   claim a == b
-
-  scaling_keeps_order(a, b, place)
-  scaling_keeps_order(a + 1, b, place)
-  scaling_keeps_order(a, b + 1, place)
 }
 
 pub proof fn rounds_to(number: Int, size: Int, count: Int, place: Int) {
@@ -198,15 +136,11 @@ pub proof fn rounds_to(number: Int, size: Int, count: Int, place: Int) {
     nearest_is_unique(count, count_in(number, size), place, number)
   } else if own < place {
     powers_divide(own, place)
-    mul_monotonic(2 * own, place, size)
   } else {
     // The number is the power of two at the top of the given place's range.
     powers_divide(place, own)
-    mul_monotonic(2 * place, own, size)
     edge = if number < 0 { -size } else { size }
-    prove number == edge * own and number == 2 * edge * place
     nearest_is_unique(edge, count_in(number, size), own, number)
-    nearest_is_unique(2 * edge, count, place, number)
   }
 }
 
@@ -220,13 +154,9 @@ pub proof fn stays_exact(number: Int, place: Int, size: Int) {
   own = spacing(number, size)
   if own <= place {
     powers_divide(own, place)
-    multiple_of_multiple(number, place, own)
     multiple_is_product(number, own)
     rounds_to(number, size, number / own, own)
   } else {
-    powers_divide(place, own)
-    mul_monotonic(2 * place, own, size)
-    multiple_is_product(number, place)
     rounds_to(number, size, number / place, place)
   }
 }
@@ -237,8 +167,6 @@ pub proof fn rounded_is_float(number: Int, size: Int) {
 
   rounding_is_nearest(number, size)
   place = spacing(number, size)
-  product_is_multiple(count_in(number, size), place)
-  mul_monotonic(count_in(number, size).abs(), 2 * size, place)
   stays_exact(rounded(number, size), place, size)
 }
 
@@ -251,11 +179,8 @@ pub proof fn rounded_is_multiple(number: Int, place: Int, size: Int) {
   own = spacing(number, size)
   if place <= own {
     powers_divide(place, own)
-    product_is_multiple(count_in(number, size), own)
-    multiple_of_multiple(rounded(number, size), own, place)
   } else {
     powers_divide(own, place)
-    mul_monotonic(2 * own, place, size)
     stays_exact(number, place, size)
   }
 }
@@ -263,9 +188,6 @@ pub proof fn rounded_is_multiple(number: Int, place: Int, size: Int) {
 pub proof fn rounding_is_symmetric(number: Int, size: Int) {
   require is_size(size)
   claim rounded(-number, size) == -rounded(number, size)
-
-  rounding_is_nearest(number, size)
-  rounds_to(-number, size, -count_in(number, size), spacing(number, size))
 }
 
 // No float is nearer, and the error is at most the distance from the result to any other float.
@@ -281,27 +203,20 @@ pub proof fn no_float_is_nearer(number: Int, float: Int, size: Int) {
   place = spacing(number, size)
   count = count_in(number, size)
   if place > 1 {
-    unfold is_power(place)
     half = place / 2
     multiply_both_sides(place, 2 * half, size)
-    multiply_both_sides(place, 2 * half, count)
     mul_monotonic(size, count.abs(), place)
     mul_monotonic(2, size, half)
     if float.abs() >= size * half {
       rounded_is_multiple(float, half, size)
-      product_is_multiple(2 * count, half)
       multiples_add(float, count * place, half)
       multiples_add(count * place, float, half)
     }
 
     if float.abs() >= size * place {
       rounded_is_multiple(float, place, size)
-      product_is_multiple(count, place)
       multiples_add(float, count * place, place)
       multiples_add(count * place, float, place)
-    } else {
-      edge = if number < 0 { -size } else { size }
-      scaling_keeps_order(count, edge, place)
     }
   }
 }
@@ -311,7 +226,6 @@ pub proof fn rounding_keeps_order(low: Int, high: Int, size: Int) {
   claim rounded(low, size) <= rounded(high, size)
 
   rounded_is_float(low, size)
-  rounded_is_float(high, size)
   no_float_is_nearer(low, rounded(high, size), size)
   no_float_is_nearer(high, rounded(low, size), size)
 }

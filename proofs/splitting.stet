@@ -25,7 +25,6 @@ pub proof fn inputs_are_whole(start: F64, increment: F64) {
   claim increment == 0.0 or (1 << 52) * place <= finer < (1 << 53) * place
   claim finer <= exact(increment).abs()
 
-  unfold finest_place(start, increment)
   rounding.rounding_is_nearest(finer, 1 << 52)
   floats.exact_has_sign(start)
   floats.exact_has_sign(increment)
@@ -42,10 +41,6 @@ proof fn is_whole(float: F64, place: Int) {
   }
 
   floats.is_wide_float(float)
-  floats.width_has_limits(:f64)
-  rounding.multiple_is_product(exact(float), 1 << 52)
-  rounding.product_is_multiple(0, place)
-  rounding.product_is_multiple(exact(float), 1)
   if exact(float).abs() >= (1 << 52) * place {
     rounding.rounded_is_multiple(exact(float), place, 1 << 52)
   }
@@ -70,7 +65,6 @@ proof fn coarser(place: Int, bits: Int) {
 
   rounding.two_to_is_power(bits)
   rounding.powers_multiply(1 << bits, place)
-  rounding.product_is_multiple(1 << bits, place)
 }
 
 spec fn is_biased(number: Int, place: Int) -> Bool {
@@ -91,16 +85,10 @@ proof fn loss_is_recovered(sum: Int, term: Int, place: Int) {
 
   coarse = (1 << 49) * place
   coarser(place, 49)
-  coarser(place, 51)
   error_is_small(sum + term, (1 << 51) * place)
   rounding.rounded_is_multiple(sum + term, coarse, 1 << 52)
-  rounding.multiple_of_multiple(next, coarse, place)
   rounding.multiples_add(next, sum, coarse)
   rounding.stays_exact(next - sum, coarse, 1 << 52)
-  rounding.rounding_is_symmetric(next - sum, 1 << 52)
-  rounding.multiples_add(sum, term, place)
-  rounding.multiples_add(sum + term, next, place)
-  rounding.stays_exact(loss, place, 1 << 52)
 }
 
 proof fn adds(a: F64, b: F64) {
@@ -110,7 +98,6 @@ proof fn adds(a: F64, b: F64) {
   claim size_of(:f64) == 1 << 52
 
   floats.calculating(a, b, 0.0)
-  unfold standard.calculates_right(a, b, 0.0)
 }
 
 // Multiplying by a whole number is rounded once, even with something added.
@@ -124,17 +111,12 @@ proof fn multiplies(count: F64, whole: Int, float: F64, addend: F64) {
 
   floats.is_wide_float(float)
   scales_multiple(whole, exact(float), least_of(:f64))
-  multiply_both_sides(exact(count), whole * one(), exact(float))
   floats.multiplying(count, float, addend, whole * exact(float))
 }
 
 proof fn scales_multiple(count: Int, number: Int, place: Int) {
   require is_multiple(number, place)
   claim is_multiple(count * number, place)
-
-  rounding.multiple_is_product(number, place)
-  multiply_both_sides(number, number / place * place, count)
-  rounding.product_is_multiple(count * (number / place), place)
 }
 
 proof fn scaling_is_exact(float: F64, place: Int, bits: Int) {
@@ -142,12 +124,8 @@ proof fn scaling_is_exact(float: F64, place: Int, bits: Int) {
   require bits >= 0
   claim nearest((1 << bits) * exact(float)) == (1 << bits) * exact(float)
 
-  count = exact(float) / place
   coarser(place, bits)
   rounding.multiple_is_product(exact(float), place)
-  multiply_both_sides(exact(float), count * place, 1 << bits)
-  rounding.product_is_multiple(count, (1 << bits) * place)
-  mul_monotonic(exact(float).abs(), (1 << 53) * place, 1 << bits)
   rounding.stays_exact((1 << bits) * exact(float), (1 << bits) * place, 1 << 52)
 }
 
@@ -171,20 +149,13 @@ proof fn bias_is_exact(finer: F64, place: Int) {
 
   is_whole(finer, place)
   floats.width_has_limits(:f64)
-  floats.power_by_bits(bias_ratio, 50)
-  floats.power_by_bits(0.25, -2)
   floats.power_by_bits(F64.from_bits(2046 << 52), 1023)
   rounding.two_to_is_power(1)
-  rounding.two_to_is_power(2)
-  rounding.two_to_is_power(50)
-  rounding.exponents_add(50, 1126)
-  rounding.exponents_add(2, 1124)
   rounding.exponents_add(1, 2149)
   scaling_is_exact(finer, place, 50)
   scaling_is_exact(finer, place, 48)
   multiplies(bias_ratio, 1 << 50, finer, 0.0)
   prove identical(bias, bias_ratio * finer) and identical(bias / 4.0, bias * 0.25)
-  prove is_worth(bias, (1 << 50) * exact(finer))
   floats.exact_keeps_order(bias, F64.from_bits(2046 << 52))
   floats.is_wide_float(finer)
   scales_multiple(1 << 48, exact(finer), least_of(:f64))
@@ -193,7 +164,6 @@ proof fn bias_is_exact(finer: F64, place: Int) {
   floats.multiplying(bias, 0.25, 0.0, (1 << 48) * exact(finer))
   coarser(place, 49)
   is_whole(bias, (1 << 49) * place)
-  is_whole(bias, place)
 }
 
 // A rounding that's below a float comes from a number that is.
@@ -202,11 +172,8 @@ proof fn is_below(float: F64, number: Int, limit: F64) {
   claim is_worth(float, nearest(number)) and number < exact(limit) and nearest(number) >= 0
 
   floats.is_wide_float(limit)
-  floats.width_has_limits(:f64)
   floats.exact_keeps_order(float, limit)
-  rounding.product_is_multiple(0, 1)
   rounding.rounding_is_nearest(number, 1 << 52)
-  mul_nonnegative(rounding.count_in(number, 1 << 52), rounding.spacing(number, 1 << 52))
   if number >= exact(limit) { rounding.rounding_keeps_order(exact(limit), number, 1 << 52) }
 }
 
@@ -219,12 +186,8 @@ proof fn count_is_whole(count: Int) {
   claim is_worth(F64(count), whole * one()) and min(whole, 1 << 48) == min(count, 1 << 48)
 
   floats.converting(count)
-  floats.width_has_limits(:f64)
   floats.few_bits_are_exact(min(count, 1 << 48), 1126)
   floats.few_bits_are_exact(1, 1126 + 63)
-  rounding.two_to_is_power(63)
-  rounding.two_to_is_power(1126)
-  rounding.exponents_add(63, 1126)
   mul_monotonic(min(count, 1 << 48), count, one())
   mul_monotonic(count, 1 << 63, one())
   mul_nonnegative(min(count, 1 << 48), one())
@@ -264,14 +227,11 @@ proof fn terms_fit(value: F64, start: F64, count: Int, increment: F64) {
   prove increment != 0.0
   inputs_are_whole(start, increment)
   bias_is_exact(finer, place)
-  floats.exact_has_sign(value)
-  floats.exact_has_sign(start)
   floats.exact_has_sign(increment)
   count_is_whole(count)
   adds(value.abs(), start.abs())
   is_below(ends, exact(value).abs() + exact(start).abs(), bias / 4.0)
   multiplies(F64(count), whole, increment.abs(), 0.0)
-  mul_nonnegative(whole, exact(increment.abs()))
   is_below(travel, whole * exact(increment.abs()), bias / 4.0)
   scaling_keeps_order(whole, 1 << 48, exact(increment.abs()))
   prove whole == count
@@ -280,9 +240,6 @@ proof fn terms_fit(value: F64, start: F64, count: Int, increment: F64) {
   coarser(place, 48)
   error_is_small(exact(value).abs() + exact(start).abs(), (1 << 48) * place)
   error_is_small(whole * exact(increment.abs()), (1 << 48) * place)
-  prove (count * exact(increment)).abs() == whole * exact(increment.abs()) by {
-    cases exact(increment) < 0
-  }
 }
 
 proof fn split_rounds_once(
@@ -325,8 +282,6 @@ proof fn split_rounds_once(
   adds(first - second, start)
   prove is_worth(lost_from_start, exact(first) - exact(start) - exact(second))
 
-  floats.exact_has_sign(increment)
-  negation_is_finite(increment)
   prove count * exact(-increment) == -product
   multiplies(F64(count), count, -increment, second)
   scales_multiple(-count, exact(increment), place)

@@ -18,13 +18,8 @@ proof fn table_divides(stride: Int, fraction_bits: FractionBits) {
   spec ratio = 1 << (52 - fraction_bits)
   prove is_table_right
   prove all == f64_steps(stride)
-  prove all * stride < 1 << 52 <= all * stride + stride
-  prove steps * ratio <= all and all + 1 <= (steps + 1) * ratio
   prove (1 << fraction_bits) * ratio == 1 << 52
   mul_monotonic(steps * ratio, all, stride)
-  mul_monotonic(all + 1, (steps + 1) * ratio, stride)
-  scaling_keeps_order(steps * stride, 1 << fraction_bits, ratio)
-  scaling_keeps_order(steps * stride + stride, 1 << fraction_bits, ratio)
 }
 
 // A timer moves on every level up to this one.
@@ -48,9 +43,6 @@ pub proof fn travel_fits(levels: Levels, level: Int, frames: Int) {
   require 0 <= level and levels.moves_up_to(level) and 0 <= frames <= 16 << level
 
   claim 0 <= frames * levels.stride(level) <= 1 << 58
-
-  stride_fits(levels, level)
-  mul_monotonic(frames, 16 * (1 << level), levels.stride(level))
 }
 
 // And it spends at most that many there.
@@ -61,7 +53,6 @@ pub proof fn leap_fits(levels: Levels, level: Int, steps: Int) {
   claim steps < 1 << level
 
   stride_fits(levels, level)
-  scaling_keeps_order(steps, 1 << level, levels.stride(level))
 }
 
 pub proof fn strides_halve(levels: Levels, level: Int) {
@@ -88,9 +79,4 @@ pub proof fn likely_level_fits(levels: Levels, frames: Int, level: Int) {
   require 0 <= frames <= 1 << 60 and 0 <= level < 64 and levels.level_after(frames) <= level + 1
 
   claim frames <= 16 << level
-
-  spec high = (u64(frames) * 2).mul_high(levels.digits)
-  mul_monotonic((1 << 63) - 1, levels.digits, frames)
-  prove frames <= high + 1
-  prove high < 4 << level
 }

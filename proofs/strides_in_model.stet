@@ -80,13 +80,6 @@ pub proof fn stride_is_rounded_increment(model: Model, level: Int) {
   claim model.stride(level + 1) == (model.whole(level) + 1) / 2
   claim if level == 0 { stride == model.grains() } else { stride <= model.size() }
 
-  unfold model.levels()
-  unfold model.tie()
-  unfold model.grains()
-  unfold model.stride(level)
-  unfold model.stride(level + 1)
-  unfold model.whole(level)
-  unfold model.quarters(level)
   strides_by_bits(model.significand, model.fraction_bits, level)
   strides.tie_has_even_stride(model.significand, model.fraction_bits)
   strides.strides_halve(model.levels(), level)
@@ -119,9 +112,7 @@ proof fn quarters_fit(model: Model, level: Int) {
   }
 
   scaling_keeps_order(all, quarters * ratio, model.grain)
-  scaling_keeps_order(all, (quarters - 1) * ratio, model.grain)
   scaling_keeps_order(all, (quarters + 1) * ratio, model.grain)
-  multiply_both_sides(place, model.grain * ratio, quarters)
 }
 
 // A sum compares with a half of a place as its quarters do.
@@ -135,11 +126,7 @@ pub proof fn sum_compares(model: Model, level: Int, places: Int, halves: Int) {
   claim (2 * sum > halves * model.place(level)) == (quarters > 2 * halves)
 
   quarters_fit(model, level)
-  place_doubles(model, level)
-  value_is_float(model, level, places)
   scaling_keeps_order(quarters, 2 * halves, model.place(level))
-  scaling_keeps_order(quarters - 1, 2 * halves, model.place(level))
-  scaling_keeps_order(quarters + 1, 2 * halves, model.place(level))
 }
 
 // One step, where the sum is on the same level.
@@ -157,7 +144,6 @@ pub proof fn lands_on(model: Model, level: Int, from: Int, to: Int) {
   sign = if quarters < 0 { -1 } else { 1 }
   place_doubles(model, level)
   level_ends(model, level)
-  value_is_float(model, level, to)
   sum_compares(model, level, from, 2 * to - 1)
   sum_compares(model, level, from, 2 * to + 1)
   sum_compares(model, level, from, if quarters < 0 { -2 * size } else { 2 * size })
@@ -177,10 +163,8 @@ pub proof fn lands_above(model: Model, level: Int, from: Int, to: Int) {
   claim model.next(model.value(level, from)) == model.value(level + 1, to)
 
   size = model.size()
-  place_doubles(model, level)
   place_doubles(model, level + 1)
   level_ends(model, level)
-  level_ends(model, level + 1)
   value_is_float(model, level + 1, to)
   multiply_both_sides(model.place(level + 1), 2 * model.place(level), to)
   sum_compares(model, level, from, 4 * to - 2)
@@ -195,7 +179,5 @@ pub proof fn lands_near_zero(model: Model, from: Int) {
   require model.is_valid(), (from + model.grains()).abs() <= 2 * model.size()
   claim model.next(model.value(0, from)) == model.value(0, from + model.grains())
 
-  value_is_float(model, 0, from)
-  value_is_float(model, 0, model.grains())
   value_is_float(model, 0, from + model.grains())
 }

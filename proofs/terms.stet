@@ -20,11 +20,6 @@ proof fn float_is_term(value: F64, count: Int, significand: Int, scale: Int) {
 
   claim count * exact(value)
     == count * (if value < 0.0 { -significand } else { significand }) * two_to(scale + 52)
-
-  floats.exact_by_bits(value)
-  prove floats.unsigned(value) == bits
-  unfold floats.magnitude(bits)
-  prove exact(value) == (if value < 0.0 { -significand } else { significand }) * two_to(scale + 52)
 }
 
 // A term is worth the same when its digits are shifted down to a lower exponent.
@@ -35,13 +30,7 @@ proof fn term_shifts(term: Term, lowest: Int) {
 
   claim term.worth() == (term.digits << shift) * two_to(lowest + 1126)
 
-  rounding.two_to_is_power(shift)
   rounding.exponents_add(shift, lowest + 1126)
-  multiply_both_sides(
-    two_to(term.exponent + 1126),
-    (1 << shift) * two_to(lowest + 1126),
-    term.digits,
-  )
 }
 
 proof fn product_fits(count: Int, significand: Int) {
@@ -50,12 +39,6 @@ proof fn product_fits(count: Int, significand: Int) {
   claim 0 <= count * significand < 1 << (count.bit_width() + significand.bit_width())
 
   shift_of_sum(count.bit_width(), significand.bit_width())
-  product_grows(
-    count,
-    significand,
-    (1 << count.bit_width()) - 1,
-    (1 << significand.bit_width()) - 1,
-  )
 }
 
 proof fn shift_fits(digits: Int, bits: Int, shift: Int) {
@@ -63,26 +46,19 @@ proof fn shift_fits(digits: Int, bits: Int, shift: Int) {
 
   claim (digits << shift).abs() <= 1 << narrow_bits
 
-  shift_of_sum(bits, shift)
   mul_monotonic(digits.abs(), 1 << bits, 1 << shift)
   shift_of_sum(bits + shift, narrow_bits - bits - shift)
   mul_monotonic(1, 1 << (narrow_bits - bits - shift), 1 << (bits + shift))
 }
-
-proof fn negation_is_finite(number: F64) { claim (-number).is_finite() == number.is_finite() }
 
 proof fn scaling(digits: i128, exponent: Int) {
   require conversions_are_standard(), min_exponent <= exponent <= Int.max_value()
   require digits == 0 or exponent < 1024
   claim is_rounding(F64(digits).ldexp(exponent), digits * two_to(exponent + 1126), :f64)
 
-  unfold conversions_are_standard()
   prove standard.scales_right(digits, exponent)
-  unfold standard.scales_right(digits, exponent)
-  if digits == 0 {
-    floats.few_bits_are_exact(0, 52)
-    floats.exact_has_sign(F64(digits).ldexp(exponent))
-  }
+
+  if digits == 0 { floats.few_bits_are_exact(0, 52) }
 }
 
 proof fn big_power_is_shift(exponent: Int) {
@@ -90,9 +66,5 @@ proof fn big_power_is_shift(exponent: Int) {
   decreases exponent
   claim big.power(2, exponent) == 1 << exponent == two_to(exponent)
 
-  rounding.two_to_is_power(exponent)
-  if exponent > 0 {
-    big_power_is_shift(exponent - 1)
-    shift_of_sum(exponent - 1, 1)
-  }
+  if exponent > 0 { big_power_is_shift(exponent - 1) }
 }

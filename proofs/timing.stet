@@ -37,7 +37,6 @@ proof fn stays_near_after(model: Model, origin: Int, first: Int, frame: Int) {
   claim is_near_after(model, frame - origin, model.at(frame))
 
   if first < frame {
-    models.never_turns_back(model, frame - 1, frame + 1)
     models.frame_steps(model, frame - 1)
     models.step_is_near_increment(model, model.at(frame - 1))
     stays_near_after(model, origin, first, frame - 1)
@@ -52,7 +51,6 @@ proof fn stays_near_before(model: Model, origin: Int, last: Int, frame: Int) {
 
   if frame < last {
     models.never_turns_back(model, frame, last)
-    models.never_turns_back(model, frame, last + 1)
     models.frame_steps(model, frame)
     models.step_is_near_increment(model, model.at(frame))
     stays_near_before(model, origin, last, frame + 1)
@@ -68,11 +66,8 @@ pub proof fn is_timed_from(model: Model, origin: Int, last: Int, first: Int) {
   require is_near_after(model, first - origin, model.at(first))
   claim is_timed(model, origin)
 
-  unfold is_timed(model, origin)
-  models.level_ends(model, 1)
   prove every frame in 1..horizon { keeps_time(model, origin, frame) } by {
     if frame <= last {
-      models.never_turns_back(model, frame, last)
       stays_near_before(model, origin, last, frame)
     } else {
       models.never_turns_back(model, last + 1, frame)
@@ -99,17 +94,11 @@ pub proof fn crossing_is_timed(model: Model, frame: Int, offset: Int, count: Int
   unfold inward.leaves(model, 1, frame, offset)
   models.stride_is_rounded_increment(model, 0)
   models.place_doubles(model, 0)
-  models.level_ends(model, 0)
-  models.value_is_float(model, 0, grains)
   models.value_is_float(model, 1, -size - offset)
   models.value_is_float(model, 1, size + up)
-  prove size + up <= (count - 1) * grains <= 4 * (size + up) by { cases count == 2, count == 3 }
   mul_monotonic(size + up, (count - 1) * grains, grain)
   mul_monotonic((count - 1) * grains, 4 * (size + up), grain)
   mul_monotonic(5 * size + 4 * offset, 8 * grains, grain)
-  mul_monotonic(grains, 2 * (size + offset), grain)
-  prove is_near_before(model, 2, -model.at(frame))
-  prove is_near_after(model, count - 1, model.at(frame + count + 1))
   is_timed_from(model, frame + 2, frame, frame + count + 1)
 }
 
@@ -122,11 +111,8 @@ pub proof fn stride_is_near_increment(model: Model, level: Int) {
   claim step <= 2 * model.increment() <= 4 * step and model.increment() <= step + model.place(level)
 
   models.stride_is_rounded_increment(model, level)
-  models.place_doubles(model, level)
-  models.value_is_float(model, level, 0)
   models.sum_compares(model, level, 0, 2 * model.stride(level) - 1)
   models.sum_compares(model, level, 0, 2 * model.stride(level) + 1)
-  mul_monotonic(1, model.stride(level), model.place(level))
 }
 
 pub proof fn floor_in_units(model: Model, level: Int) {
@@ -135,11 +121,7 @@ pub proof fn floor_in_units(model: Model, level: Int) {
   claim model.floor(0) == model.size() * model.grain
     and model.increment() == model.grains() * model.grain
 
-  models.level_ends(model, 0)
-  models.level_ends(model, level)
   models.place_doubles(model, level)
-  models.value_is_float(model, 0, model.grains())
-  rounding.two_to_is_power(level)
 }
 
 pub proof fn likely_level_is_near(model: Model, time: Int, level: Int) {
@@ -172,9 +154,4 @@ proof fn in_top_bits(power: Int, size: Int, ratio: Int, time: Int, grains: Int, 
   require ratio >= 1, size * ratio == 1 << 63, significand == grains * ratio
   require (2 * power + 1) * size <= 4 * time * grains, time * grains < 4 * power * size
   claim (2 * power + 1) << 63 <= 4 * time * significand and time * significand < power << 65
-
-  mul_monotonic((2 * power + 1) * size, 4 * time * grains, ratio)
-  scaling_keeps_order(time * grains, 4 * power * size, ratio)
-  multiply_both_sides(size * ratio, 1 << 63, power)
-  multiply_both_sides(significand, grains * ratio, time)
 }

@@ -43,16 +43,13 @@ proof fn split_by_bits(number: F64) {
   claim if bits < 1 << 52 { significand == bits << shift }
 
   fraction = number.bits() & f64_fraction_mask
-  prove fraction == bits % (1 << 52)
   prove (number.abs() >= F64.smallest_normal()) == (bits >= 1 << 52)
   if bits >= 1 << 52 {
     prove u64(1 << 63) | (fraction <<% 11) == ((1 << 52) + fraction) * 2048 by bits
   } else {
     zeros = fraction.leading_zeros()
     subnormal_by_bits(number.bits() - fraction, fraction)
-    prove unit.bits() == (number.bits() - fraction) | (u64(1 << 63) >> zeros)
     prove floats.unsigned(unit) == 1 << (63 - zeros)
-    prove shift == zeros by { cases zeros }
   }
 }
 
@@ -62,7 +59,7 @@ proof fn subnormal_by_bits(sign: u64, fraction: u64) {
   spec zeros = fraction.leading_zeros()
 
   claim 12 <= zeros <= 63 and 1 <= 1 << (63 - zeros) < 1 << 52
-  claim sign | (u64(1 << 63) >> zeros) == sign + (1 << (63 - zeros)) by { cases zeros }
+  claim sign | (u64(1 << 63) >> zeros) == sign + (1 << (63 - zeros))
 }
 
 proof fn split_is_exact(number: F64) {
@@ -78,14 +75,11 @@ proof fn split_is_exact(number: F64) {
   bits = floats.unsigned(number)
   split_by_bits(number)
   floats.exact_by_bits(number)
-  floats.exact_by_bits(unit)
   unfold floats.magnitude(bits)
-  unfold floats.magnitude(floats.unsigned(unit))
   rounding.two_to_is_power(52)
   rounding.exponents_add(52, scale - 52)
   if bits < 1 << 52 {
     rounding.two_to_is_power(scale - 52)
-    shift_of_sum(115 - scale, scale - 52)
     multiply_both_sides(split(number).0, bits * (1 << (115 - scale)), two_to(scale - 52))
     multiply_both_sides((1 << (115 - scale)) * (1 << (scale - 52)), 1 << 63, bits)
   }
@@ -107,12 +101,10 @@ pub proof fn game_has_model(game: Game) {
   grain = two_to(scale - bits)
   increment = exact(game.increment).abs()
   unfold game.is_sound()
-  unfold model_of(game)
   split_is_exact(game.increment)
   floats.exact_has_sign(game.increment)
   floats.width_has_limits(game.width)
   rounding.two_to_is_power(bits)
-  rounding.two_to_is_power(scale - bits)
   rounding.exponents_add(bits, scale - bits)
   rounding.product_is_multiple(grain, size)
   prove model.grain == grain and model.size() == size and two_to(scale) == size * grain
@@ -123,9 +115,7 @@ pub proof fn game_has_model(game: Game) {
   rounding.rounded_is_multiple(increment, grain, size)
   rounding.multiple_is_product(increment, grain)
   significand_is_grains(model.significand, bits, grain, increment / grain)
-  unfold model.grains()
   rounding.rounding_is_symmetric(exact(game.start), size)
-  prove model.is_valid()
   models.place_doubles(model, 0)
   models.value_is_float(model, 0, model.grains())
   models.level_ends(model, 0)
@@ -136,9 +126,7 @@ proof fn significand_is_grains(significand: u64, bits: Int, grain: Int, grains: 
   require grains * grain * (1 << 63) == significand * ((1 << bits) * grain)
   claim grains == significand >> (63 - bits) and significand == grains << (63 - bits)
 
-  scaling_keeps_order(grains * (1 << 63), significand * (1 << bits), grain)
   prove grains * (1 << 63) == significand * (1 << bits)
-  cases bits
 }
 
 proof fn floor_is_power(model: Model, scale: Int, level: Int) {
@@ -149,8 +137,6 @@ proof fn floor_is_power(model: Model, scale: Int, level: Int) {
   if level > 0 {
     floor_is_power(model, scale, level - 1)
     models.level_ends(model, level - 1)
-    rounding.exponents_add(1, scale + level - 1)
-    rounding.two_to_is_power(1)
   }
 }
 
@@ -169,30 +155,15 @@ proof fn bits_are_value(model: Model, level: Int, places: Int) {
 
   ratio = 1 << (52 - model.fraction_bits)
   power = two_to(1074 + level)
-  shift_of_sum(model.fraction_bits, 52 - model.fraction_bits)
   scaling_keeps_order(places, model.size(), ratio)
-  scaling_keeps_order(places, 2 * model.size(), ratio)
   prove bits == ((1022 + level) << 52) + places * ratio
-  unfold floats.magnitude(bits)
-  rounding.two_to_is_power(1)
-  rounding.exponents_add(1, 1074 + level)
-  multiply_both_sides(places * ratio, places * ratio, power)
-  prove floats.magnitude(bits) == places * ratio * power by { cases places == 2 * model.size() }
+  prove floats.magnitude(bits) == places * ratio * power
   models.place_doubles(model, level)
   models.level_ends(model, 0)
   models.value_is_float(model, level, places)
   rounding.two_to_is_power(52)
   rounding.exponents_add(52, 1074)
   rounding.exponents_add(1074, level)
-  regroup(places, ratio, model.size(), model.grain, two_to(1074), two_to(level))
-}
-
-proof fn regroup(places: Int, ratio: Int, size: Int, grain: Int, base: Int, power: Int) {
-  require size * ratio == 1 << 52
-  claim places * ratio * (base * power) * (size * grain)
-    == places * (grain * power) * ((1 << 52) * base)
-
-  multiply_both_sides(size * ratio, 1 << 52, places * grain * power * base)
 }
 
 // A number's quotient by the unit compares with a level's floats as the number does.
@@ -218,7 +189,6 @@ proof fn quotient_compares(
 
   floor = model.floor(0)
   value = model.value(level, places)
-  unfold game.is_sound()
   models.level_ends(model, 0)
   models.place_doubles(model, 0)
   models.floors_rise(model, 1, level)
@@ -227,23 +197,19 @@ proof fn quotient_compares(
   rounding.powers_multiply(model.size(), model.grain)
   floats.dividing(number, unit)
   unfold standard.divides_right(number, unit)
-  prove not quotient.is_nan()
   bits_are_value(model, level, places)
   floats.exact_by_bits(quotient)
   floats.exact_has_sign(number)
   floats.exact_has_sign(unit)
-  if height.abs() < floor {
-    prove floats.unsigned(quotient) <= 1023 << 52
-  } else if quotient.is_finite() {
+  if height.abs() < floor { return }
+
+  if quotient.is_finite() {
     own = floats.unsigned(quotient)
     prove exact(quotient) * floor == height * one()
-    scaling_keeps_order(exact(quotient), 0, floor)
-    scaling_keeps_order(height, 0, one())
     prove floats.magnitude(own) * floor == height.abs() * one()
     if own < bits { floats.magnitudes_rise(own, bits) }
     if own > bits { floats.magnitudes_rise(bits, own) }
     scaling_keeps_order(floats.magnitude(own), floats.magnitude(bits), floor)
-    scaling_keeps_order(height.abs(), value, one())
   } else {
     floats.magnitude_fits(bits)
     floats.width_has_limits(:f64)
@@ -275,19 +241,6 @@ spec fn Limit.is_at(self, model: Model, side: Int, level: Int, offset: Int) -> B
   if side < 0 { @is_between(-outer, -inner) } else { @is_between(inner, outer) }
 }
 
-proof fn locate_by_bits(quotient: F64, is_inclusive: Bool, bits: FractionBits) {
-  spec found = locate(quotient, is_inclusive, bits)
-  spec is_negative = quotient.bits() >= 1 << 63
-  spec inner = floats.unsigned(quotient) - Int(is_inclusive != is_negative)
-  spec base = (1023 + found.1) << 52
-
-  claim found.0 == if is_negative { -1 } else { 0 }
-  claim 0 <= found.2 < 1 << bits
-  claim base <= inner < base + (1 << 52)
-  claim found.2 << (52 - bits) <= inner - base < (found.2 + 1) << (52 - bits)
-  claim if not is_inclusive { (found.1 < 1) == (-2.0 <= quotient < 2.0) }
-}
-
 proof fn locate_is_right(game: Game, model: Model, unit: F64, number: F64, is_inclusive: Bool) {
   require has_unit(game, model, unit), not number.is_nan()
 
@@ -298,8 +251,6 @@ proof fn locate_is_right(game: Game, model: Model, unit: F64, number: F64, is_in
   claim -1 <= found.0 <= 0 and 0 <= found.2 < model.size()
 
   size = model.size()
-  locate_by_bits(number / unit, is_inclusive, model.fraction_bits)
-  models.level_ends(model, 1)
   if found.1 < 1 {
     quotient_compares(game, model, unit, number, 1, size)
   } else if found.1 >= 59 {

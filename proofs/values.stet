@@ -10,8 +10,6 @@ proof fn power_in_table(index: Int) {
   claim powers_of_two[index].is_finite() and exact(powers_of_two[index]) == two_to(1074 + index)
 
   prove are_powers_right
-
-  floats.power_by_bits(powers_of_two[index], index - 52)
 }
 
 // Neither product is rounded, since each is a float.
@@ -34,19 +32,16 @@ proof fn places_are_value(
   in_units = F64(places) * powers_of_two[index]
   number = places * two_to(1074 + index)
   value = game.at(frame)
-  unfold game.is_sound()
   floats.converting(places)
   floats.few_bits_are_exact(places, 1126)
   power_in_table(index)
   floats.few_bits_are_exact(places, 1074 + index)
   prove exact(F64(places)) == places * one()
   floats.multiplying(F64(places), powers_of_two[index], 0.0, number)
-  prove in_units.is_finite() and exact(in_units) == number
 
   games.follows_model(game, model, frame)
   floats.is_wide_float(value)
   units_are_value(model, level, places)
-  prove exact(in_units) * exact(unit) == exact(value) * one() by { cases game.increment < 0.0 }
   floats.multiplying(in_units, unit, 0.0, exact(value))
   floats.exact_keeps_order(in_units * unit, value)
 }
@@ -61,8 +56,6 @@ proof fn units_are_value(model: Model, level: Int, places: Int) {
 
   models.place_doubles(model, level)
   models.level_ends(model, 0)
-  models.value_is_float(model, level, places)
-  scaling_keeps_order(places, 0, model.place(level))
   rounding.two_to_is_power(model.fraction_bits)
   rounding.exponents_add(1126 + level - model.fraction_bits, model.fraction_bits)
   rounding.exponents_add(1126, level)
@@ -108,13 +101,6 @@ proof fn frame_fits_line(
   claim model.stride(level) == course.levels().stride(level) >= max(intercept, 1)
   claim model.size() == course.levels().size()
 
-  prove is_line(
-    model,
-    course.origin,
-    course.index_of(level, side) - course.first_outward,
-    intercept,
-  )
-  models.stride_is_rounded_increment(model, level)
   strides.stride_fits(course.levels(), level)
   models.floors_rise(model, level + 1, course.top() + 1)
   if side < 0 {
@@ -140,7 +126,6 @@ proof fn level_gives_value(course: Course, game: Game, freeze: Int, level: Int, 
     if (if side < 0 { 0 } else { model.stride(level) }) < offset < model.size() {
       places = if side < 0 { -model.size() - offset } else { model.size() + offset }
       models.level_ends(model, level)
-      models.values_keep_order(model, level, places, 2 * model.size())
       places_are_value(game, model, course.unit, level, places, frame)
     }
   }
