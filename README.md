@@ -65,12 +65,12 @@ These hold for every start, increment, width, frame and threshold, in the code t
 
 These assume nothing about rounding:
 - `Timer.new` and `crossing` refuse just the inputs that the table above names, where "rounded" is what `width.round` gives.
-- Every call ends. `Timer.new` makes at most 106 calls of `Levels.leap` and 6 real additions. A value or a drift takes at most 64 real additions, and a crossing 128.
+- `Timer.new` and each question end. `Timer.new` makes at most 106 calls of `Levels.leap` and 6 real additions. A value or a drift takes at most 64 real additions, and a crossing 128.
 - A leap takes every step that stays between its powers of two, and no more.
 - No index, overflow or division in the package's own code can panic. That doesn't cover the libraries that it calls, `half` and `big`.
 - `value_after` and `crossing` don't allocate.
 
-The claims are on the calls in floattimer.stet, and laws.stet has those that span several. proofs/ has the lemmas, which tie the floats to a timer in exact integers (model.stet), and that to the lines. To read a file without its proofs, run `stet doc charting.stet --code`.
+The claims are on the calls in floattimer.stet, and laws.stet has those that span several. proofs/ has the lemmas, which tie the floats to a timer in exact integers (model.stet), and that to the lines. To read a file without its proofs, run `stet doc charting.stet --code`. In a project that adds this package, the first `stet prove` takes about half a minute more, to check its guards.
 
 ## What's only tested
 - **The assumption.** standard.tests checks each part of it against exact integers, on generated floats that lean toward ties, zero, subnormals and overflow. It covers:
