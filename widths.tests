@@ -28,3 +28,44 @@ test "rounding to 16 bits agrees with the standard library's, at every float and
     }
   }
 }
+
+fn f16_float(bits: Int) -> F64 { F64(F32.from_half_bits(u16(bits))) }
+fn f32_float(bits: Int) -> F64 { F64(F32.from_bits(u32(bits))) }
+
+// Tries numbers of both signs between the float with these bits and the next, which may be the
+// infinity. Most have bits that are finer than the width's smallest float, and standard.stet says
+// nothing about how those are rounded.
+fn expect_nearest(width: Width, bits: Int, float: fn(Int) -> F64) {
+  low = float(bits)
+  high = float(bits + 1)
+  gap = float(bits | 1) - float(bits & ~1)
+  tie = low + gap / 2.0
+  cases = [
+    (low, low),
+    (low + gap / 3.0, low),
+    (tie.nextafter(low), low),
+    (tie, if bits % 2 == 0 { low } else { high }),
+    (tie.nextafter(high), high),
+    (tie + gap / 3.0, high),
+  ]
+
+  for (number, nearest) in cases {
+    expect width.round(number).bits() == nearest.bits()
+    expect width.round(-number).bits() == (-nearest).bits()
+  }
+}
+
+test "a number between any two 16-bit floats goes to the nearer, or to the even one" {
+  for bits in 0..0x7c00 { expect_nearest(:f16, bits, f16_float) }
+}
+
+test "a number between two 32-bit floats of any size goes to the nearer, or to the even one" (
+  drawn: u32,
+) {
+  size = 1 << 23
+  for exponent in 0..255 {
+    for fraction in [0, Int(drawn) % size, size - 1] {
+      expect_nearest(:f32, exponent * size + fraction, f32_float)
+    }
+  }
+}
