@@ -55,12 +55,12 @@ A question that needs real additions takes up to about 30 ns, and one about a ti
 bench/survey.stet makes four million timers and asks 78 million questions, in a little over a second and under 4 MB.
 
 ## What's proved
-These hold for every start, increment, width, frame and threshold, in the code that runs. The prover doesn't know how a float operation rounds, so they **assume that each single operation gives IEEE 754's answer**. standard.stet says exactly what's assumed, and games.stet defines the loop.
+These hold for every start, increment, width, frame and threshold, in the code that runs. The prover doesn't know how a float operation rounds, so they **assume that each single operation gives IEEE 754's answer**. standard.stet says exactly what's assumed, and games.stet defines the loop. That loop takes its start and increment from `width.round`, and it's only tested that those are the floats nearest to the numbers that you gave.
 - A value is the frame-by-frame loop's, bit for bit.
 - A crossing is the first frame on which the loop meets the threshold, and the loop never meets one that's called unreachable.
 - A timer that `:moves_away` never takes a step toward the limit, and ends farther from it than it began. One that `:freezes_short` never takes a step away from the limit, or past it.
 - The timer changes on every frame up to the reported freeze, and holds the reported value from then on.
-- The drift is the exact error, rounded once. That includes the fast path in F64s, and the fact about a timer's last places that it needs.
+- The drift is the exact error, rounded once, or the timer's own infinity after an overflow. That includes the fast path in F64s, and the fact about a timer's last places that it needs.
 - The package's one `panic`, which stands where a loop of real additions would otherwise run on, is never reached.
 
 These assume nothing about rounding:
@@ -68,15 +68,16 @@ These assume nothing about rounding:
 - `Timer.new` and each question end. `Timer.new` makes at most 106 calls of `Levels.leap` and 6 real additions. A value or a drift takes at most 64 real additions, and a crossing 128.
 - A leap takes every step that stays between its powers of two, and no more.
 - No index, overflow or division in the package's own code can panic. That doesn't cover the libraries that it calls, `half` and `big`.
-- `value_after` and `crossing` don't allocate.
+- `value_after` and `crossing` don't allocate. That's checked for this project's native build, and not for an importer's or for JavaScript.
 
 The claims are on the calls in floattimer.stet, and laws.stet has those that span several. proofs/ has the lemmas, which tie the floats to a timer in exact integers (model.stet), and that to the lines. To read a file without its proofs, run `stet doc charting.stet --code`. In a project that adds this package, the first `stet prove` takes about half a minute more, to check its guards.
 
 ## What's only tested
-- **The assumption.** standard.tests checks each part of it against exact integers, on generated floats that lean toward ties, zero, subnormals and overflow. It covers:
+- **The assumption.** If any part of it were false, the proofs that rest on it would still pass, and say nothing. standard.tests checks each part of it against exact integers, on generated floats that lean toward ties, zero, subnormals and overflow. It covers:
   - F64 arithmetic, and converting an Int.
   - The package's own `width.round` and `widths.add`, which do 16- and 32-bit arithmetic in F64s. The tests' plain loop adds real F32s instead.
   - For a drift that doesn't fit in F64s, the libraries' rounding of an i128 or a big integer.
+- **Rounding your numbers to the width.** The assumption leaves out any number with bits finer than the width's smallest float, such as 1/60 at 16 bits. widths.tests tries numbers between every two 16-bit floats, and between 32-bit floats of every size.
 - **The four comparisons.** The claims take their meaning from `Threshold.is_met_by`. The tests have their own reading.
 - **Speed.** The proved limits are loose. The tests check that a question is at most 16 frames from a line, that nine in ten of a game's frames need no second try, and that a game's drift needs only F64s. The times above are measured by hand.
 

@@ -80,6 +80,8 @@ pub spec fn is_rounding(float: F64, number: Int, width: Width) -> Bool {
   float == if nearest < 0 { -F64.infinity() } else { F64.infinity() }
 }
 
+// This doesn't say which float is stored for a number with bits finer than the smallest subnormal.
+// No proof needs that, and widths.tests tries it.
 pub spec fn stores_right(width: Width, number: F64) -> Bool {
   opaque
 
