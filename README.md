@@ -29,15 +29,15 @@ demo/main.stet prints a report on that clock at each width. To run it: `stet bui
 | Call | What it gives |
 |-|-|
 | `Timer.new(start, increment, width)` | A timer of width `:f16`, `:f32` or `:f64`. Either number may be negative. Both are rounded to the width, and it fails if one isn't then finite. |
-| `timer.value_after(frames)` | The value after that many additions, from 0 to the largest Int. |
+| `timer.value_after(frames)` | The value after that many additions, from 0 to the largest Int. A negative number of frames is a panic, here and in `drift_after`. |
 | `timer.crossing(threshold)` | `:at(frame)` for the first frame that's `:at_least(x)`, `:above(x)`, `:at_most(x)` or `:below(x)`, where the start is frame 0. If there's none, `:freezes_short` or `:moves_away`. It fails if x is a NaN. |
 | `timer.freeze` | The timer's final `value`, and the first `frame` that has it. Every timer freezes, and one that overflows does so at an infinity. |
-| `timer.drift_after(frames)` | The value minus the exact `start + frames × increment`, for the F64s that you gave, rounded once. |
+| `timer.drift_after(frames)` | The value minus the exact `start + frames × increment`, for the F64s that you gave, rounded once. It's infinite if the timer has overflowed, or if the drift is too large for an F64. |
 | `width.round(x)` | The float of that width that's nearest to x. |
 
 Values of every width are passed as F64s, which hold them exactly. A threshold isn't rounded, so for a game's `timer >= 0.7f`, pass `:at_least(Width.f32.round(0.7))`.
 
-The loop that's matched adds two floats of the same width, and rounds to nearest with ties to even, as IEEE 754 does by default. In C, that's `timer += 1.0f / 60` for a float. Without the `f`, C adds a double, which can round differently.
+The loop that's matched adds two floats of the same width, and rounds to nearest with ties to even, as IEEE 754 does by default. In C, that's `timer += 1.0f / 60` for a float. Without the `f`, C adds a double, which this package doesn't follow. A float that adds `0.02` reaches `0.1f` on frame 5, while one that adds `0.02f` takes 6, and 6 is the answer here.
 
 ## How it works
 Between neighboring powers of two, floats are evenly spaced, so a timer's values there lie on a straight line. One integer division says how many steps fit, and where the next line starts. `Timer.new` leaps like that to the freeze (charting.stet), and keeps one number for each line. A question finds its line from an exponent, with no search (course.stet). The few frames around zero, and the first on each line, are reached by real additions.
@@ -50,7 +50,7 @@ These are the best times from bench/main.stet, on one core of a Xeon server:
 | f32 | 100 ns | 7 ns | 9 ns | 10 ns |
 | f64 | 200 ns | 7 ns | 9 ns | 9 ns |
 
-A question that needs real additions takes up to about 30 ns, and one about a timer with a subnormal increment up to about 250 ns. A timer takes 96 bytes, and 8 more for each power of two that it passes.
+A question that needs real additions takes up to about 30 ns, and one about a timer with a subnormal increment up to about 250 ns. A drift whose terms are far apart in size, as with a start of 1e-17, needs big integers and takes about 500 ns. A timer takes 96 bytes, and 8 more for each power of two that it passes.
 
 bench/survey.stet makes four million timers and asks 78 million questions, in a little over a second and under 4 MB.
 
@@ -70,7 +70,7 @@ These assume nothing about rounding:
 - No index, overflow or division in the package's own code can panic. That doesn't cover the libraries that it calls, `half` and `big`.
 - `value_after` and `crossing` don't allocate. That's checked for this project's native build, and not for an importer's or for JavaScript.
 
-The claims are on the calls in floattimer.stet, and laws.stet has those that span several. proofs/ has the lemmas, which tie the floats to a timer in exact integers (model.stet), and that to the lines. To read a file without its proofs, run `stet doc charting.stet --code`. In a project that adds this package, the first `stet prove` takes about half a minute more, to check its guards.
+The claims are on the calls in floattimer.stet, and laws.stet has those that span several. proofs/ has the lemmas, which tie the floats to a timer in exact integers (model.stet), and that to the lines. To read a file without its proofs, run `stet doc charting.stet --code`. In a project that adds this package, `stet add` can take two minutes or so, and the first `stet prove` about half a minute more than it would, to check its guards.
 
 ## What's only tested
 - **The assumption.** If any part of it were false, the proofs that rest on it would still pass, and say nothing. standard.tests checks each part of it against exact integers, on generated floats that lean toward ties, zero, subnormals and overflow. It covers:
