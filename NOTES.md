@@ -1,20 +1,33 @@
 # Notes
 
 ## Open questions about the spec
-- **What meets a threshold?** The spec doesn't say from which side, or whether equal counts. So the caller names the game's comparison: `>=`, `>`, `<=` or `<`. A start that already passes it crosses at frame 0, even if the timer then moves away.
-- **What is drift measured from?** We take `start + frames × increment`, with no rounding, from the numbers as the caller gave them. So it includes what's lost by storing them at the timer's width.
-- **Which widths?** IEEE 754's 16, 32 and 64 bits, rounding to nearest with ties to even. A game that keeps x87's extra bits or flushes subnormals to zero can get other values.
-- **Can the increment be wider than the timer?** We take it to have the timer's width. But C's `timer += 0.02`, with no `f`, adds a double to a float. That reaches `0.1f` on frame 5, where we answer 6, as `timer += 0.02f` does. Following it would need a second width in `Timer.new`, and proofs about a sum that's rounded twice.
-- **What about NaN and infinity?** A start or an increment that isn't finite at the timer's width is refused, since its drift would mean nothing. So is a NaN threshold, which a timer is neither short of nor moving away from. A timer may overflow, and a threshold may be infinite.
+There are none.
 
 ## Rules that must always hold
 1. The value after any number of frames is the one that my frame-by-frame loop would hold, bit for bit, including ties and passes through zero.
 2. A reported crossing is the first frame that meets my threshold.
 3. My threshold is called unreachable only when the timer freezes short of it or moves away.
-4. The timer changes on every frame up to the reported freeze, and never after it.
+4. A plain timer changes on every frame up to the reported freeze, and never after it.
 5. The drift is the timer's true error, with no error of its own but one last rounding.
-6. I get my answer at once, however many frames I ask about.
+6. I get my answer at once, however many frames or firings I ask about.
+7. A repeating timer's values, firings and freeze are my frame-by-frame loop's, bit for bit, and its drift is rounded only once.
+8. The kth firing is on the first frame by which k are counted. I'm told that it never comes only if the timer freezes first.
 
 ## Other rules
+- The caller names a threshold's comparison: `>=`, `>`, `<=` or `<`. A start that already passes it crosses at frame 0, even if the timer then moves away.
+- Drift is measured from `start + frames × increment`, with no rounding, from the numbers as the caller gave them. So it includes what's lost by storing them at the timer's width.
+- The widths are IEEE 754's 16, 32 and 64 bits, rounding to nearest with ties to even. A game that keeps x87's extra bits or flushes subnormals to zero can get other values.
+- An increment has the timer's width. README.md has to warn that C's `timer += 0.02`, with no `f`, adds a wider one and can give another answer.
+- A start or an increment that isn't finite at the timer's width is refused, and so is a NaN threshold. A timer may overflow, and a threshold may be infinite.
 - "Changes" is about bits, so a timer that starts at -0.0 and adds 0.0 freezes at frame 1, on 0.0.
 - A timer that never moves freezes short of a threshold that it doesn't meet, whichever way its increment points.
+
+### Repeating timers
+- The start, the increment and the period are first rounded to the width. Each frame adds the increment, and then tests once. Frame 0 is the start, and never fires.
+- Counting up, it fires at or above the period, and then resets to 0.0 or carries by subtracting the period. Counting down, it fires at or below zero, and then resets to the period or carries by adding it. A strict test doesn't fire on equality.
+- A carry is rounded to the width. An overflow fires, and a carry leaves it infinite.
+- It freezes on the first frame after which it never changes or fires. One that goes on firing never freezes, even if its value stays the same.
+- A firing that has no frame is either one that the timer freezes before, or one after the largest frame, and the caller is told which.
+- Its drift is the value, plus a period for each firing (minus, when counting down), less `start + frames × increment`. All three numbers count as they were given. It's infinite while the value is.
+- After rounding, the first of these that applies is refused, each with its own reason: a start, an increment or a period that isn't finite; a period that isn't above zero; an increment that's zero, or as large in size as the period; a start above the period when counting up, or below zero when counting down; a carry at 64 bits.
+- Making one that resets takes microseconds. One that carries may take up to a second and a few megabytes, whatever its numbers. Each question then takes under a millisecond.
