@@ -1,4 +1,4 @@
-// The frame-by-frame loop that the package has to match, and timers to try it on. Nothing here
+// The frame-by-frame loops that the package has to match, and timers to try it on. Nothing here
 // calls the package's code.
 
 import random { Rng }
@@ -79,4 +79,57 @@ fn awkward_float(edit rng: Rng, width: Width, exponent: Int) -> F64 {
   }
 
   if rng.chance(0.5) { -magnitude } else { magnitude }
+}
+
+// All three numbers are floats of the width.
+pub data RepeatingLoop {
+  start: F64,
+  increment: F64,
+  period: F64,
+  width: Width,
+  carries: Bool,
+  is_strict: Bool,
+}
+
+// What a repeating loop holds, and how many times it has fired.
+pub data State { value: F64, firings: Int }
+
+pub fn RepeatingLoop.next(self, state: State) -> State {
+  var value = sum_at(@width, state.value, @increment), firings = state.firings
+  if @increment > 0.0 and (value > @period or (value == @period and not @is_strict)) {
+    value = if @carries { sum_at(@width, value, -@period) } else { 0.0 }
+    firings += 1
+  } else if @increment < 0.0 and (value < 0.0 or (value == 0.0 and not @is_strict)) {
+    value = if @carries { sum_at(@width, value, @period) } else { @period }
+    firings += 1
+  }
+
+  State { value, firings }
+}
+
+// Returns the state on each frame from 0 to `frames`.
+pub fn RepeatingLoop.states(self, frames: Int) -> List<State> {
+  var states: List<State> = [State { value: @start, firings: 0 }]
+  for frame in 0..frames { states.push(@next(states[frame])) }
+  states
+}
+
+fn sum_at(width: Width, a: F64, b: F64) -> F64 { Loop { start: a, increment: b, width }.next(a) }
+
+// Returns a loop that the package has to accept. These lean the same way as the plain ones, and
+// toward laps of one frame, laps that freeze, and starts on the edge of firing.
+pub fn awkward_repeating_loop(edit rng: Rng, width: Width, carries: Bool) -> RepeatingLoop {
+  Layout { fraction_bits, max_exponent } = layout(width)
+  loop {
+    exponent = [rng.below(3), max_exponent, rng.below(max_exponent + 1)][min(rng.below(5), 2)]
+    gap = [rng.below(3), rng.below(9), fraction_bits + 2 - rng.below(5)][rng.below(3)]
+    period = awkward_float(edit rng, width, exponent).abs()
+    increment = awkward_float(edit rng, width, max(exponent - gap, 0))
+    other = awkward_float(edit rng, width, (exponent + 4 - rng.below(16)).clamp(0, max_exponent))
+    start = [0.0, -0.0, period, sum_at(width, period, -increment), other, other][rng.below(6)]
+    is_short_of_firing = if increment > 0.0 { start <= period } else { start >= 0.0 }
+    if 0.0 < increment.abs() < period and start.is_finite() and is_short_of_firing {
+      return RepeatingLoop { start, increment, period, width, carries, is_strict: rng.chance(0.5) }
+    }
+  }
 }
