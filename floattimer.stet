@@ -2,6 +2,8 @@
 //
 //     timer = Timer.new(0.0, 1.0 / 60.0, :f32)
 //     timer.value_after(155_520_000)  // After 30 days, it holds 524288 and not 2592000.
+//
+// repeating.stet has the calls for a timer that fires and starts again.
 
 pub module
 
@@ -10,14 +12,19 @@ must only panic explicitly
 import ./course { Chart, Course }
 import ./exact
 import ./games { Game }
+import ./laps
 import ./proofs/crossings { meets }
 import ./proofs/drifts
+import ./repeating
 import ./standard { conversions_are_standard, floats_are_standard }
 import ./thresholds { Bar }
 import ./widths
 
 pub type Width = widths.Width
 pub type Threshold = thresholds.Threshold
+pub type RepeatingTimer = repeating.RepeatingTimer
+pub type RepeatingError = repeating.RepeatingError
+pub type Restart = laps.Restart
 
 // A number of frames, or the frame that ends them. Frame 0 is the start, before any addition.
 pub type Frames = Int where it >= 0
