@@ -25,6 +25,8 @@ pub type Threshold = thresholds.Threshold
 pub type RepeatingTimer = repeating.RepeatingTimer
 pub type RepeatingError = repeating.RepeatingError
 pub type Restart = laps.Restart
+pub type Ordinal = repeating.Ordinal
+pub type Firing = repeating.Firing
 
 // A number of frames, or the frame that ends them. Frame 0 is the start, before any addition.
 pub type Frames = Int where it >= 0

@@ -44,6 +44,12 @@ RepeatingError is Shown {
   }
 }
 
+// Which of a timer's firings, where the first is 1.
+pub type Ordinal = Int where it >= 1
+
+// The frame of a firing, or the reason that there's none to give.
+pub type Firing = at(Frames) | freezes_first | after_largest_frame
+
 // What a timer holds on some frame, and how many times it has fired by then.
 data Mark { frame: Frames, firings: Int, value: F64 }
 
@@ -56,7 +62,10 @@ pub type RepeatingTimer {
   cycle: Cycle?,
   rule: Rule,
 
-  // The start, and then every `laps_per_mark`th firing up to the freeze or the end of the cycle.
+  // The number of firings up to the freeze or the end of the cycle.
+  followed: Int,
+
+  // The start, and then every `laps_per_mark`th of those firings.
   marks: List<Mark>,
 }
 
@@ -91,7 +100,7 @@ pub fn RepeatingTimer.new(
       :fires(frames, value) => mark = Mark { frame: mark.frame + frames, firings, value }
       :freezes(Freeze { frame, value }) => {
         freeze = Freeze { frame: mark.frame + frame, value }
-        return RepeatingTimer { freeze, cycle: none, rule, marks }
+        return RepeatingTimer { freeze, cycle: none, rule, followed: mark.firings, marks }
       }
     }
 
@@ -101,7 +110,7 @@ pub fn RepeatingTimer.new(
     if firings > 1 and mark.value.bits() == anchor.value.bits() {
       frames = mark.frame - anchor.frame
       cycle = Cycle { from: anchor, frames, firings: firings - anchor.firings }
-      return RepeatingTimer { freeze: none, cycle, rule, marks }
+      return RepeatingTimer { freeze: none, cycle, rule, followed: firings, marks }
     }
 
     if firings >= 2 * anchor.firings { anchor = mark }
@@ -149,4 +158,24 @@ fn RepeatingTimer.early_mark_on(self, frame: Frames) -> Mark {
   }
 
   standard.violated("every frame is soon after a mark")
+}
+
+// Finds the frame on which the timer fires for the kth time.
+pub fn RepeatingTimer.firing(self, k: Ordinal) -> Firing {
+  cycle = @cycle else return if k > @followed { :freezes_first } else { @firing_after(k, 0) }
+  rounds = max(k - cycle.from.firings, 0) / cycle.firings
+  @firing_after(k - rounds * cycle.firings, i128(rounds) * cycle.frames)
+}
+
+// Finds one of the firings that were followed, and moves it later by the frames that were skipped.
+fn RepeatingTimer.firing_after(self, k: Int, skipped: i128) -> Firing {
+  mark = @marks[k / laps_per_mark]
+  var frame = skipped + mark.frame, value = mark.value
+  for _ in 0..k % laps_per_mark {
+    :fires(frames, next) = @rule.lap(value) else standard.violated("a lap always ends the same way")
+    frame += frames
+    value = next
+  }
+
+  if frame > Int.max_value() { :after_largest_frame } else { :at(Int(frame)) }
 }

@@ -85,10 +85,28 @@ test "a frame in the far future is one step of the loop after the frame before i
   }
 }
 
+test "the kth firing is on the first frame by which k are counted" (seed: u64, width: Width) {
+  var rng = random.new(seed)
+  timer = timer_for(quick_loop(edit rng, width))
+  total = timer.firings_after(largest)
+  var ordinals: List<Int> = [1, 2, 3, laps_per_mark, timer.followed + 1, largest]
+  for frame in awkward_frames(timer, edit rng) { ordinals.push(timer.firings_after(frame)) }
+  if total < largest { ordinals.push(total + 1) }
+
+  for k in ordinals.filter(k => k >= 1) {
+    match timer.firing(k) {
+      :at(frame) => expect timer.firings_after(frame) == k == timer.firings_after(frame - 1) + 1
+      :freezes_first => expect k > total and timer.freeze is not none
+      :after_largest_frame => expect k > total and timer.freeze is none
+    }
+  }
+}
+
 test "a 32-bit spawner that resets takes 61 frames a lap" {
   timer = RepeatingTimer.new(0.0, sixtieth, 1.0, :f32, :reset)
   expect timer.state_on(60) == State { value: 0.9999997019767761, firings: 0 }
   expect timer.state_on(month) == State { value: 0.20000000298023224, firings: 2_549_508 }
+  expect [1, 2, 1_000_000].map(k => timer.firing(k)) == [:at(61), :at(122), :at(61_000_000)]
   expect timer.freeze is none
 }
 
@@ -96,6 +114,7 @@ test "a 32-bit spawner that carries nearly keeps time" {
   timer = RepeatingTimer.new(0.0, sixtieth, 1.0, :f32, :carry)
   expect timer.state_on(61) == State { value: 0.016666412353515625, firings: 1 }
   expect timer.state_on(month) == State { value: 0.3820187747478485, firings: 2_591_999 }
+  expect [1, 2, 1_000_000].map(k => timer.firing(k)) == [:at(61), :at(121), :at(60_000_015)]
   expect timer.state_on(largest)
     == State { value: 0.16458334028720856, firings: 153_722_830_630_499_123 }
 }
@@ -104,35 +123,48 @@ test "a countdown carries after a long first lap" {
   timer = RepeatingTimer.new(5.0, -sixtieth, 0.7, :f32, :carry)
   expect timer.state_on(300) == State { value: 0.6999899744987488, firings: 1 }
   expect timer.state_on(month) == State { value: 0.6833333373069763, firings: 3_702_851 }
+  expect [1, 2, 1_000_000].map(k => timer.firing(k)) == [:at(300), :at(342), :at(42_000_257)]
 }
 
 test "a strict test doesn't fire on the period itself" {
+  inclusive = RepeatingTimer.new(0.0, 0.25, 1.0, :f32, each(Restart.all))
+  expect inclusive.firing(1) == :at(4) and inclusive.firing(2) == :at(8)
+
   resetting = RepeatingTimer.new(0.0, 0.25, 1.0, :f32, :reset, is_strict: true)
   expect resetting.state_on(10) == State { value: 0.0, firings: 2 }
+  expect resetting.firing(1) == :at(5) and resetting.firing(2) == :at(10)
 
   carrying = RepeatingTimer.new(0.0, 0.25, 1.0, :f32, :carry, is_strict: true)
   expect carrying.state_on(10) == State { value: 0.5, firings: 2 }
+  expect carrying.firing(1) == :at(5) and carrying.firing(2) == :at(9)
 }
 
 test "a timer can fire once and then freeze" {
   timer = RepeatingTimer.new(2050.0, 1.0, 2052.0, :f16, each(Restart.all))
   expect timer.freeze == Freeze { frame: 2049, value: 2048.0 }
   expect timer.state_on(each(5000, largest)) == State { value: 2048.0, firings: 1 }
+  expect timer.firing(1) == :at(1) and timer.firing(each(2, largest)) == :freezes_first
 }
 
 test "a 64-bit day that resets is followed to the largest frame" {
   timer = RepeatingTimer.new(0.0, sixtieth, 86_400.0, :f64, :reset)
   expect timer.state_on(largest) == State { value: 29730.116666318187, firings: 1_779_199_852_788 }
+  expect timer.firing(1) == :at(5_184_000)
+  expect timer.firing(1_000_000_000_000) == :at(5_184_000_000_000_000_000)
+  expect timer.firing(each(2_000_000_000_000, largest)) == :after_largest_frame
 }
 
 test "an overflow fires, and a carry leaves it infinite" {
   resetting = RepeatingTimer.new(0.0, 40_000.0, 60_000.0, :f16, :reset)
   expect resetting.state_on(10) == State { value: 0.0, firings: 5 }
+  for k in 1..=5 { expect resetting.firing(k) == :at(2 * k) }
 
   carrying = RepeatingTimer.new(0.0, 40_000.0, 60_000.0, :f16, :carry)
   expect carrying.state_on(2) == State { value: infinity, firings: 1 }
   expect carrying.state_on(10) == State { value: infinity, firings: 9 }
   expect carrying.state_on(largest) == State { value: infinity, firings: largest - 1 }
+  expect carrying.firing(largest - 1) == :at(largest)
+  expect carrying.firing(largest) == :after_largest_frame
   expect carrying.freeze is none
 }
 
@@ -140,6 +172,7 @@ test "an overflow fires, and a carry leaves it infinite" {
 test "a timer that fires on every frame doesn't freeze, though its value stays the same" {
   timer = RepeatingTimer.new(2046.0, 2045.0, 2046.0, :f16, :carry)
   expect timer.state_on(largest) == State { value: 2046.0, firings: largest }
+  expect timer.firing(largest) == :at(largest)
   expect timer.freeze is none
 }
 
