@@ -145,8 +145,9 @@ fn narrow_sum(terms: [Term; 3]) -> F64? {
   F64(total).ldexp(lowest)
 }
 
-fn wide_sum(terms: [Term; 3]) -> F64 {
-  claim if conversions_are_standard() { is_rounding(result, worth_of(terms, 3), :f64) }
+// The same, in big integers, for any number of terms.
+pub fn wide_sum(terms: [Term]) -> F64 {
+  claim if conversions_are_standard() { is_rounding(result, worth_of(terms, terms.size), :f64) }
 
   var total = Integer.from_int(0)
   for at, term in terms {

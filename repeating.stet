@@ -4,6 +4,7 @@
 // earlier one did, the laps between them come round for ever. Making a timer follows its laps until
 // then, and marks some of them. A question skips whole cycles, and goes on from the nearest mark.
 
+import ./exact
 import ./floattimer { Frames, Freeze }
 import ./laps { Restart, Rule }
 import ./standard
@@ -56,11 +57,15 @@ data Mark { frame: Frames, firings: Int, value: F64 }
 // The laps from a mark until the timer next holds that mark's value.
 data Cycle { from: Mark, frames: Int, firings: Int }
 
+// The three numbers, before they were stored at the width.
+data Given { start: F64, increment: F64, period: F64 }
+
 // A repeating timer's whole future. It has either a freeze or a cycle.
 pub type RepeatingTimer {
   pub readonly freeze: Freeze?,
   cycle: Cycle?,
   rule: Rule,
+  given: Given,
 
   // The number of firings up to the freeze or the end of the cycle.
   followed: Int,
@@ -93,6 +98,7 @@ pub fn RepeatingTimer.new(
 
   if refusal(stored_start, rule) is some(reason) { fail reason }
 
+  given = Given { start, increment, period }
   var mark = Mark { frame: 0, firings: 0, value: stored_start }
   var marks: List<Mark> = [mark], anchor = mark
   for firings in 1..most_laps {
@@ -100,7 +106,7 @@ pub fn RepeatingTimer.new(
       :fires(frames, value) => mark = Mark { frame: mark.frame + frames, firings, value }
       :freezes(Freeze { frame, value }) => {
         freeze = Freeze { frame: mark.frame + frame, value }
-        return RepeatingTimer { freeze, cycle: none, rule, followed: mark.firings, marks }
+        return RepeatingTimer { freeze, cycle: none, rule, given, followed: mark.firings, marks }
       }
     }
 
@@ -110,7 +116,7 @@ pub fn RepeatingTimer.new(
     if firings > 1 and mark.value.bits() == anchor.value.bits() {
       frames = mark.frame - anchor.frame
       cycle = Cycle { from: anchor, frames, firings: firings - anchor.firings }
-      return RepeatingTimer { freeze: none, cycle, rule, followed: firings, marks }
+      return RepeatingTimer { freeze: none, cycle, rule, given, followed: firings, marks }
     }
 
     if firings >= 2 * anchor.firings { anchor = mark }
@@ -137,6 +143,23 @@ pub fn RepeatingTimer.value_after(self, frames: Frames) -> F64 { @mark_on(frames
 
 // Counts the firings up to this frame, including one that's on it.
 pub fn RepeatingTimer.firings_after(self, frames: Frames) -> Int { @mark_on(frames).firings }
+
+// Returns the time that the timer has counted, minus the exact `start + frames * increment`,
+// rounded once to an F64. It has counted its value and a period for each firing, which is negative
+// if it counts down.
+//
+// Those are the three numbers as they were given. The drift includes what a reset throws away.
+pub fn RepeatingTimer.drift_after(self, frames: Frames) -> F64 {
+  Mark { value, firings, .. } = @mark_on(frames)
+  if not value.is_finite() { return value }
+
+  exact.wide_sum([
+    exact.times(1, value),
+    exact.times(firings, if @rule.increment > 0.0 { @given.period } else { -@given.period }),
+    exact.times(1, -@given.start),
+    exact.times(frames, -@given.increment),
+  ])
+}
 
 fn RepeatingTimer.mark_on(self, frame: Frames) -> Mark {
   cycle = @cycle else return @early_mark_on(frame)

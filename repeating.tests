@@ -106,6 +106,7 @@ test "a 32-bit spawner that resets takes 61 frames a lap" {
   timer = RepeatingTimer.new(0.0, sixtieth, 1.0, :f32, :reset)
   expect timer.state_on(60) == State { value: 0.9999997019767761, firings: 0 }
   expect timer.state_on(month) == State { value: 0.20000000298023224, firings: 2_549_508 }
+  expect timer.drift_after(month) == -42491.79999999698
   expect [1, 2, 1_000_000].map(k => timer.firing(k)) == [:at(61), :at(122), :at(61_000_000)]
   expect timer.freeze is none
 }
@@ -114,6 +115,7 @@ test "a 32-bit spawner that carries nearly keeps time" {
   timer = RepeatingTimer.new(0.0, sixtieth, 1.0, :f32, :carry)
   expect timer.state_on(61) == State { value: 0.016666412353515625, firings: 1 }
   expect timer.state_on(month) == State { value: 0.3820187747478485, firings: 2_591_999 }
+  expect timer.drift_after(month) == -0.6179812252161803
   expect [1, 2, 1_000_000].map(k => timer.firing(k)) == [:at(61), :at(121), :at(60_000_015)]
   expect timer.state_on(largest)
     == State { value: 0.16458334028720856, firings: 153_722_830_630_499_123 }
@@ -123,6 +125,7 @@ test "a countdown carries after a long first lap" {
   timer = RepeatingTimer.new(5.0, -sixtieth, 0.7, :f32, :carry)
   expect timer.state_on(300) == State { value: 0.6999899744987488, firings: 1 }
   expect timer.state_on(month) == State { value: 0.6833333373069763, firings: 3_702_851 }
+  expect timer.drift_after(month) == -0.01666666256455529
   expect [1, 2, 1_000_000].map(k => timer.firing(k)) == [:at(300), :at(342), :at(42_000_257)]
 }
 
@@ -132,10 +135,12 @@ test "a strict test doesn't fire on the period itself" {
 
   resetting = RepeatingTimer.new(0.0, 0.25, 1.0, :f32, :reset, is_strict: true)
   expect resetting.state_on(10) == State { value: 0.0, firings: 2 }
+  expect resetting.drift_after(10) == -0.5
   expect resetting.firing(1) == :at(5) and resetting.firing(2) == :at(10)
 
   carrying = RepeatingTimer.new(0.0, 0.25, 1.0, :f32, :carry, is_strict: true)
   expect carrying.state_on(10) == State { value: 0.5, firings: 2 }
+  expect carrying.drift_after(10).bits() == 0
   expect carrying.firing(1) == :at(5) and carrying.firing(2) == :at(9)
 }
 
@@ -143,12 +148,14 @@ test "a timer can fire once and then freeze" {
   timer = RepeatingTimer.new(2050.0, 1.0, 2052.0, :f16, each(Restart.all))
   expect timer.freeze == Freeze { frame: 2049, value: 2048.0 }
   expect timer.state_on(each(5000, largest)) == State { value: 2048.0, firings: 1 }
+  expect timer.drift_after(5000) == -2950.0
   expect timer.firing(1) == :at(1) and timer.firing(each(2, largest)) == :freezes_first
 }
 
 test "a 64-bit day that resets is followed to the largest frame" {
   timer = RepeatingTimer.new(0.0, sixtieth, 86_400.0, :f64, :reset)
   expect timer.state_on(largest) == State { value: 29730.116666318187, firings: 1_779_199_852_788 }
+  expect timer.drift_after(largest) == 2.1333329848532836
   expect timer.firing(1) == :at(5_184_000)
   expect timer.firing(1_000_000_000_000) == :at(5_184_000_000_000_000_000)
   expect timer.firing(each(2_000_000_000_000, largest)) == :after_largest_frame
@@ -157,12 +164,14 @@ test "a 64-bit day that resets is followed to the largest frame" {
 test "an overflow fires, and a carry leaves it infinite" {
   resetting = RepeatingTimer.new(0.0, 40_000.0, 60_000.0, :f16, :reset)
   expect resetting.state_on(10) == State { value: 0.0, firings: 5 }
+  expect resetting.drift_after(10) == -100_000.0
   for k in 1..=5 { expect resetting.firing(k) == :at(2 * k) }
 
   carrying = RepeatingTimer.new(0.0, 40_000.0, 60_000.0, :f16, :carry)
   expect carrying.state_on(2) == State { value: infinity, firings: 1 }
   expect carrying.state_on(10) == State { value: infinity, firings: 9 }
   expect carrying.state_on(largest) == State { value: infinity, firings: largest - 1 }
+  expect carrying.drift_after(1) == 0.0 and carrying.drift_after(each(2, 10)) == infinity
   expect carrying.firing(largest - 1) == :at(largest)
   expect carrying.firing(largest) == :after_largest_frame
   expect carrying.freeze is none
@@ -186,6 +195,29 @@ test "a start on the edge doesn't fire on frame 0, and fires on frame 1 even if 
 
   falling = RepeatingTimer.new(each(0.0, -0.0), -1.0, 8192.0, :f16, each(Restart.all))
   expect falling.freeze == Freeze { frame: 1, value: 8192.0 }
+}
+
+test "the drift counts all three numbers as they were given" {
+  timer = RepeatingTimer.new(1e-300, 0.25, 1.0001, :f16, :reset)
+  expect timer.drift_after(3) == -1e-300
+  expect timer.drift_after(4) == 1.0001 - 1.0
+  expect RepeatingTimer.new(1.0, -0.25, 1.0001, :f16, :reset).drift_after(4) == 1.0 - 1.0001
+  expect RepeatingTimer.new(0.0, 0.2501, 1.0, :f16, :reset).drift_after(4) == 1.0 - 4.0 * 0.2501
+}
+
+test "a drift that's too large for an F64 is infinite" {
+  timer = RepeatingTimer.new(0.0, 1e308, 1.5e308, :f64, :reset)
+  expect timer.drift_after(2) == 1.5e308 - 1e308 - 1e308
+  expect timer.drift_after(largest) == -infinity
+}
+
+test "until it fires, a repeating timer drifts as a plain one does" (seed: u64, width: Width) {
+  var rng = random.new(seed)
+  game = quick_loop(edit rng, width)
+  timer = timer_for(game)
+  frame = rng.below(if timer.firing(1) is :at(first) { first } else { largest })
+  expect timer.drift_after(frame).bits()
+    == floattimer.Timer.new(game.start, game.increment, width).drift_after(frame).bits()
 }
 
 test "the numbers are rounded before they're refused" {

@@ -7,10 +7,9 @@ pub spec fn Term.worth(self) -> Int {
   if @digits == 0 { 0 } else { @digits * two_to(@exponent + 1126) }
 }
 
-spec fn worth_of(terms: [Term; 3], count: Int) -> Int {
-  (if count > 0 { terms[0].worth() } else { 0 })
-    + (if count > 1 { terms[1].worth() } else { 0 })
-    + (if count > 2 { terms[2].worth() } else { 0 })
+// The exact sum of the first `count` terms.
+pub spec fn worth_of(terms: [Term], count: Int) -> Int {
+  if 1 <= count <= terms.size { worth_of(terms, count - 1) + terms[count - 1].worth() } else { 0 }
 }
 
 proof fn float_is_term(value: F64, count: Int, significand: Int, scale: Int) {
