@@ -11,7 +11,7 @@ import ./standard
 import ./widths { Width }
 
 // No question follows more laps than this.
-const laps_per_mark = 1024
+const laps_per_mark = 512
 
 // A reset comes round on its second firing. A carry leaves a whole number of half the period's last
 // places, and no more than the period, so at 32 bits it has at most 2^25 values and an infinity.

@@ -12,7 +12,7 @@ fn timer_for(game: RepeatingLoop) -> RepeatingTimer {
 }
 
 // A 32-bit carry can have millions of laps, which is too many for code that isn't optimized. So its
-// numbers keep only 12 bits here.
+// numbers keep only 12 bits here, and test/carries.stet tries full ones.
 fn quick_loop(edit rng: Rng, width: Width) -> RepeatingLoop {
   carries = width is not :f64 and rng.chance(0.7)
   loop {
@@ -195,6 +195,17 @@ test "a start on the edge doesn't fire on frame 0, and fires on frame 1 even if 
 
   falling = RepeatingTimer.new(each(0.0, -0.0), -1.0, 8192.0, :f16, each(Restart.all))
   expect falling.freeze == Freeze { frame: 1, value: 8192.0 }
+}
+
+test "a reset is followed for only two laps" (seed: u64, width: Width) {
+  var rng = random.new(seed)
+  expect timer_for(awkward_repeating_loop(edit rng, width, carries: false)).followed <= 2
+}
+
+// This is the bound that `most_laps` relies on, at the width where it's cheap to reach.
+test "a carry comes round within three laps for each half place of its period" (seed: u64) {
+  var rng = random.new(seed)
+  expect timer_for(awkward_repeating_loop(edit rng, :f16, carries: true)).followed <= 3 << 12
 }
 
 test "the drift counts all three numbers as they were given" {
