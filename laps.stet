@@ -1,8 +1,13 @@
 // Follows a repeating timer for one lap, which ends when it next fires or freezes. Until then it's
 // a plain timer.
 
+part proofs/laps
+
 import ./floattimer { Frames, Freeze, Threshold, Timer }
-import ./standard
+import ./games
+import ./proofs/crossings { meets }
+import ./repeating_games { RepeatingGame }
+import ./standard { floats_are_standard }
 import ./widths { Width }
 
 // A lap of up to this many frames is quicker to add up than to leap across.
@@ -20,33 +25,74 @@ pub data Rule { increment: F64, period: F64, width: Width, restart: Restart, is_
 pub type Lap = fires(Frames, F64) | freezes(Freeze)
 
 pub inline fn Rule.lap(self, start: F64) -> Lap {
+  spec game = RepeatingGame { start, rule: self }
+
+  proved require if floats_are_standard() { game.is_sound() }
+  claim if result is :fires(frames, _) { frames >= 1 }
+  claim if floats_are_standard() { is_first_lap(game, result) }
+
   threshold = @threshold()
 
   // A carry can leave an infinity, which a plain timer would refuse. That lap ends here.
   var sum = start
+  proof repeating_games.frame_steps(game, 0)
   for frames in 1..short_lap + 1 {
+    invariant identical(sum, game.at(frames - 1)) and game.firings_by(frames - 1) == 0
+
+    proof repeating_games.frame_steps(game, frames - 1)
     sum = widths.add(@width, sum, @increment)
     if threshold.is_met_by(sum) { return :fires(frames, @restarted(sum)) }
   }
 
+  proof repeating_games.firings_rise(game, 1, short_lap)
   @long_lap(start)
 }
 
 fn Rule.long_lap(self, start: F64) -> Lap {
+  spec game = RepeatingGame { start, rule: self }
+
+  proved require if floats_are_standard() { game.is_sound() and game.firings_by(1) == 0 }
+  claim if result is :fires(frames, _) { frames >= 1 }
+  claim if floats_are_standard() { is_first_lap(game, result) }
+
   timer = @plain_timer(start)
+  proof if floats_are_standard() { starts_short(game) }
   crossing = timer.crossing(@threshold()) catch _ { standard.violated("a period is a number") }
   match crossing {
-    :at(frames) => :fires(frames, @restarted(timer.value_after(frames)))
-    :freezes_short | :moves_away => :freezes(timer.freeze)
+    :at(0) => standard.violated("a lap that starts at its threshold fires at once")
+    :at(frames) => {
+      proof if floats_are_standard() { fires_on_crossing(game, frames) }
+      :fires(frames, @restarted(timer.value_after(frames)))
+    }
+    :freezes_short | :moves_away => {
+      proof if floats_are_standard() { freezes_as_plain(game, timer.freeze) }
+      :freezes(timer.freeze)
+    }
   }
 }
 
 // Returns the value this many frames into a lap, which mustn't have fired by then.
 pub fn Rule.value_in_lap(self, start: F64, frames: Frames) -> F64 {
-  if frames == 0 { start } else { @plain_timer(start).value_after(frames) }
+  spec game = RepeatingGame { start, rule: self }
+
+  proved require if floats_are_standard() { game.is_sound() and game.firings_by(frames) == 0 }
+  claim if floats_are_standard() { identical(result, game.at(frames)) }
+
+  proof repeating_games.frame_steps(game, 0)
+  if frames == 0 { return start }
+
+  proof repeating_games.firings_rise(game, 1, frames)
+  proof if floats_are_standard() { repeating_games.is_plain_until_firing(game, frames) }
+  @plain_timer(start).value_after(frames)
 }
 
 fn Rule.plain_timer(self, start: F64) -> Timer {
+  spec game = RepeatingGame { start, rule: self }
+
+  proved require if floats_are_standard() { game.is_sound() and game.firings_by(1) == 0 }
+  claim if floats_are_standard() { identical(result.game(), game.plain()) }
+
+  proof if floats_are_standard() { repeating_games.starts_as_plain(game) }
   Timer.new(start, @increment, @width) catch _ {
     standard.violated("a lap that doesn't fire at once has a finite start")
   }

@@ -26,7 +26,7 @@ pub spec fn conversions_are_standard() -> Bool {
     and (every a: Integer, b: Integer { divides_long_right(a, b) })
 }
 
-// The package's one panic, which each caller proves is out of reach if floats are standard.
+// A panic that each caller proves is out of reach if floats are standard.
 pub fn violated(expected: Str) -> never {
   proved require not floats_are_standard()
 
