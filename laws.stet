@@ -1,10 +1,12 @@
-// The rules that span several calls, stated for any input that `Timer.new` accepts. They're proved
-// on the assumption in standard.stet, and laws.tests tries them without it. The package's users
-// can't import this file.
+// The rules that span several calls, stated for any timer that can be made. They're proved on the
+// assumption in standard.stet, and laws.tests and repeating.tests try them without it. The
+// package's users can't import this file.
 
 import ./floattimer { Crossing, Frames, Freeze, Threshold, Timer, Width }
 import ./games
 import ./proofs/crossings
+import ./repeating { Firing, Ordinal, RepeatingTimer }
+import ./repeating_games
 import ./standard { floats_are_standard }
 import ./widths
 
@@ -85,5 +87,54 @@ pub fn crosses_on_time(
     crossing: timer.crossing(threshold),
     before: timer.value_after(previous),
     value: timer.value_after(frame),
+  }
+}
+
+// What a repeating timer answers about a frame.
+pub data Reading { value: F64, firings: Int }
+
+// Its readings on a frame and the one before, beside its freeze and one of its firings.
+pub data Readings { before: Reading, now: Reading, freeze: Freeze?, firing: Firing }
+
+pub fn repeats_on_time(timer: RepeatingTimer, frame: Frames, k: Ordinal) -> Readings {
+  spec applies = floats_are_standard()
+
+  require frame >= 1
+
+  // It changes or fires on every frame up to the reported freeze, and on none after it. With no
+  // freeze, that's every frame.
+  claim if applies {
+    identical(result.now, result.before) == (result.freeze is some(freeze) and frame > freeze.frame)
+  }
+
+  claim if applies and result.freeze is some(freeze) and frame >= freeze.frame {
+    identical(result.now.value, freeze.value)
+  }
+
+  // No firing is lost or counted twice.
+  claim if applies { 0 <= result.now.firings - result.before.firings <= 1 }
+
+  // A frame has counted k firings exactly if the kth is reported on it or before it.
+  claim if applies {
+    (result.now.firings >= k) == (result.firing is :at(first) and first <= frame)
+  }
+
+  firing = timer.firing(k)
+  proof if applies {
+    game = timer.game()
+    repeating.freeze_is_right(timer, frame)
+    repeating_games.frame_steps(game, frame - 1)
+    repeating_games.firings_rise(game, frame, Int.max_value())
+    if firing is :at(first) { repeating_games.firing_is_first(game, k, first, frame) }
+  }
+
+  Readings {
+    before: Reading {
+      value: timer.value_after(frame - 1),
+      firings: timer.firings_after(frame - 1),
+    },
+    now: Reading { value: timer.value_after(frame), firings: timer.firings_after(frame) },
+    freeze: timer.freeze,
+    firing,
   }
 }

@@ -106,3 +106,24 @@ proof fn firing_comes_round(game: RepeatingGame, cycle: Cycle, k: Int, frame: In
   repeating_games.comes_round(game, from, cycle.frames, cycle.firings, frame - 1, rounds)
   repeating_games.comes_round(game, from, cycle.frames, cycle.firings, frame, rounds)
 }
+
+// What a timer's freeze, or its lack of one, means for any frame.
+internal proof fn freeze_is_right(timer: RepeatingTimer, frame: Int) {
+  spec game = timer.game()
+
+  require floats_are_standard(), frame >= 1
+
+  claim game.acts_on(frame) == not (timer.freeze is some(freeze) and frame > freeze.frame)
+  claim if timer.freeze is some(freeze) {
+    game.firings_by(frame) <= game.firings_by(freeze.frame)
+      and (frame < freeze.frame or identical(game.at(frame), freeze.value))
+  }
+
+  if timer.freeze is some(freeze) {
+    repeating_games.acts_until_frozen(game, freeze.frame, freeze.value, frame)
+  }
+
+  if timer.cycle is some(cycle) {
+    repeating_games.never_freezes(game, cycle.from.frame, cycle.frames, cycle.firings, frame)
+  }
+}
