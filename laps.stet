@@ -35,7 +35,6 @@ pub inline fn Rule.lap(self, start: F64) -> Lap {
 
   // A carry can leave an infinity, which a plain timer would refuse. That lap ends here.
   var sum = start
-  proof repeating_games.frame_steps(game, 0)
   for frames in 1..short_lap + 1 {
     invariant identical(sum, game.at(frames - 1)) and game.firings_by(frames - 1) == 0
 
@@ -78,7 +77,6 @@ pub fn Rule.value_in_lap(self, start: F64, frames: Frames) -> F64 {
   proved require if floats_are_standard() { game.is_sound() and game.firings_by(frames) == 0 }
   claim if floats_are_standard() { identical(result, game.at(frames)) }
 
-  proof repeating_games.frame_steps(game, 0)
   if frames == 0 { return start }
 
   proof repeating_games.firings_rise(game, 1, frames)

@@ -123,7 +123,6 @@ pub fn repeats_on_time(timer: RepeatingTimer, frame: Frames, k: Ordinal) -> Read
   proof if applies {
     game = timer.game()
     repeating.freeze_is_right(timer, frame)
-    repeating_games.frame_steps(game, frame - 1)
     repeating_games.firings_rise(game, frame, Int.max_value())
     if firing is :at(first) { repeating_games.firing_is_first(game, k, first, frame) }
   }

@@ -18,10 +18,8 @@ proof fn starts_short(game: RepeatingGame) {
   require game.is_sound(), game.firings_by(1) == 0
   claim not meets(game.plain(), game.rule.threshold(), 0) and not game.rule.period.is_nan()
 
-  unfold game.is_sound()
   repeating_games.starts_as_plain(game)
   repeating_games.frame_steps(game, 0)
-  repeating_games.is_plain_until_firing(game, 0)
   crossings.frames_are_in_order(game.plain(), 0, 1)
 }
 
@@ -36,8 +34,6 @@ proof fn fires_on_crossing(game: RepeatingGame, frames: Frames) {
 
   repeating_games.waits_for_plain(game, frames - 1)
   repeating_games.is_plain_until_firing(game, frames - 1)
-  repeating_games.frame_steps(game, frames - 1)
-  games.frame_adds(plain, frames - 1)
 }
 
 proof fn freezes_as_plain(game: RepeatingGame, freeze: Freeze) {
@@ -50,9 +46,6 @@ proof fn freezes_as_plain(game: RepeatingGame, freeze: Freeze) {
 
   before = max(freeze.frame - 1, 0)
   repeating_games.waits_for_plain(game, freeze.frame + 1)
-  repeating_games.firings_rise(game, before, freeze.frame)
-  repeating_games.firings_rise(game, freeze.frame, freeze.frame + 1)
   repeating_games.is_plain_until_firing(game, before)
   repeating_games.is_plain_until_firing(game, freeze.frame)
-  repeating_games.is_plain_until_firing(game, freeze.frame + 1)
 }

@@ -36,11 +36,6 @@ proof fn stored_game_is_sound(game: RepeatingGame, start: F64, increment: F64, p
   floats.storing(width, start)
   floats.storing(width, increment)
   floats.storing(width, period)
-  unfold standard.stores_right(width, start)
-  unfold standard.stores_right(width, increment)
-  unfold standard.stores_right(width, period)
-  unfold game.is_sound()
-  repeating_games.frame_steps(game, 0)
 }
 
 // The first lap of the game that starts from a frame is the whole game's next.
@@ -59,7 +54,6 @@ proof fn lap_follows(game: RepeatingGame, frame: Int, firings: Int, value: F64, 
 
   repeating_games.frame_steps(game, max(frame - 1, 0))
   repeating_games.goes_on_from(game, frame, max(last - 1, 0))
-  repeating_games.goes_on_from(game, frame, last)
   repeating_games.goes_on_from(game, frame, last + 1)
 }
 
@@ -70,7 +64,6 @@ proof fn is_within_lap(game: RepeatingGame, frame: Int, lap: Lap, left: Int) {
   claim game.firings_by(frame + left) == game.firings_by(frame)
   claim identical(game.at(frame + left), game.from(frame).at(left))
 
-  repeating_games.goes_on_from(game, frame, left)
   match lap {
     :fires(frames, _) => repeating_games.firings_rise(game.from(frame), left, frames - 1)
     :freezes(freeze) =>
@@ -102,7 +95,8 @@ proof fn firing_comes_round(game: RepeatingGame, cycle: Cycle, k: Int, frame: In
   claim game.has_firing(k + rounds * cycle.firings, frame + rounds * cycle.frames)
 
   from = cycle.from.frame
-  repeating_games.firing_is_first(game, k, frame, from)
+
+  // Both the firing's frame and the one before it come round.
   repeating_games.comes_round(game, from, cycle.frames, cycle.firings, frame - 1, rounds)
   repeating_games.comes_round(game, from, cycle.frames, cycle.firings, frame, rounds)
 }

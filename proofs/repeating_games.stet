@@ -50,10 +50,7 @@ pub proof fn firings_rise(game: RepeatingGame, early: Int, late: Int) {
   decreases late
   claim game.firings_by(early) <= game.firings_by(late)
 
-  if early < late {
-    firings_rise(game, early, late - 1)
-    frame_steps(game, late - 1)
-  }
+  if early < late { firings_rise(game, early, late - 1) }
 }
 
 // What comes after a frame depends only on the value that it holds.
@@ -63,11 +60,7 @@ pub proof fn goes_on_from(game: RepeatingGame, frame: Int, more: Int) {
   claim identical(game.at(frame + more), game.from(frame).at(more))
   claim game.firings_by(frame + more) == game.firings_by(frame) + game.from(frame).firings_by(more)
 
-  frame_steps(game.from(frame), max(more - 1, 0))
-  if more > 0 {
-    goes_on_from(game, frame, more - 1)
-    frame_steps(game, frame + more - 1)
-  }
+  if more > 0 { goes_on_from(game, frame, more - 1) }
 }
 
 // A sum can only overflow on the side of zero that both of its numbers are on.
@@ -82,8 +75,6 @@ proof fn sum_is_float(width: Width, a: F64, b: F64) {
 
   total = exact(a) + exact(b)
   floats.adding(width, a, b)
-  unfold standard.adds_right(width, a, b)
-  floats.width_has_limits(width)
   floats.exact_has_sign(a)
   floats.exact_has_sign(b)
   rounding.multiples_add(exact(a), exact(b), least_of(width))
@@ -110,19 +101,15 @@ proof fn overflow_stays(width: Width, overflow: F64, b: F64) {
   claim widths.add(width, overflow, b) == overflow
 
   floats.adding(width, overflow, b)
-  unfold standard.adds_right(width, overflow, b)
 }
 
 proof fn zero_and_opposite_are_floats(width: Width, float: F64) {
   require is_float(float, width)
   claim is_float(0.0, width) and is_float(-float, width)
 
-  floats.width_has_limits(width)
   floats.exact_has_sign(float)
   floats.exact_has_sign(0.0)
   rounding.rounding_is_symmetric(exact(float), size_of(width))
-  rounding.rounding_is_symmetric(0, size_of(width))
-  rounding.multiples_add(exact(float), exact(float), least_of(width))
 }
 
 proof fn step_can_be_held(game: RepeatingGame, value: F64) {
@@ -133,7 +120,6 @@ proof fn step_can_be_held(game: RepeatingGame, value: F64) {
 
   claim game.can_hold(game.settled(sum))
 
-  unfold game.is_sound()
   back = if game.rule.increment > 0.0 { -game.rule.period } else { game.rule.period }
   zero_and_opposite_are_floats(width, game.rule.period)
   if value.is_finite() {
@@ -151,11 +137,8 @@ pub proof fn stays_sound(game: RepeatingGame, frame: Int) {
   claim game.from(frame).is_sound() and not game.at(frame).is_nan()
 
   frame_steps(game, max(frame - 1, 0))
-  unfold game.is_sound()
-  unfold game.from(frame).is_sound()
   if frame > 0 {
     stays_sound(game, frame - 1)
-    unfold game.from(frame - 1).is_sound()
     step_can_be_held(game, game.at(frame - 1))
   }
 }
@@ -171,11 +154,8 @@ pub proof fn starts_as_plain(game: RepeatingGame) {
   claim identical(width.round(game.rule.increment), game.rule.increment)
 
   unfold game.is_sound()
-  unfold game.plain().is_sound()
-  frame_steps(game, 0)
   if not game.start.is_finite() { overflow_stays(width, game.start, game.rule.increment) }
   float_is_stored_as_it_is(width, game.start)
-  float_is_stored_as_it_is(width, game.rule.increment)
 }
 
 proof fn float_is_stored_as_it_is(width: Width, float: F64) {
@@ -183,10 +163,8 @@ proof fn float_is_stored_as_it_is(width: Width, float: F64) {
   claim identical(width.round(float), float)
 
   floats.storing(width, float)
-  unfold standard.stores_right(width, float)
   floats.exact_keeps_order(width.round(float), float)
-  floats.exact_has_sign(float)
-  prove identical(width.round(0.0), 0.0) and identical(width.round(-0.0), -0.0) by { cases width }
+  prove identical(width.round(0.0), 0.0) and identical(width.round(-0.0), -0.0)
 }
 
 pub proof fn is_plain_until_firing(game: RepeatingGame, frame: Int) {
@@ -195,9 +173,6 @@ pub proof fn is_plain_until_firing(game: RepeatingGame, frame: Int) {
   claim identical(game.at(frame), game.plain().at(frame))
   claim game.fires_on(frame + 1) == game.fires_at(game.plain().at(frame + 1))
 
-  frame_steps(game, max(frame - 1, 0))
-  games.frame_adds(game.plain(), max(frame - 1, 0))
-  games.frame_adds(game.plain(), frame)
   if frame > 0 { is_plain_until_firing(game, frame - 1) }
 }
 
@@ -209,7 +184,6 @@ pub proof fn waits_for_plain(game: RepeatingGame, frame: Int) {
   if frame > 0 {
     waits_for_plain(game, frame - 1)
     is_plain_until_firing(game, frame - 1)
-    frame_steps(game, frame - 1)
   }
 }
 
@@ -220,12 +194,7 @@ pub proof fn stays_frozen(game: RepeatingGame, frozen: Int, frame: Int) {
   claim identical(game.at(frame), game.at(frozen)) and not game.acts_on(frame + 1)
   claim game.firings_by(frame) == game.firings_by(frozen)
 
-  frame_steps(game, frozen)
-  frame_steps(game, frame)
-  if frozen < frame {
-    stays_frozen(game, frozen, frame - 1)
-    frame_steps(game, frame - 1)
-  }
+  if frozen < frame { stays_frozen(game, frozen, frame - 1) }
 }
 
 pub proof fn acts_until_frozen(game: RepeatingGame, frozen: Int, value: F64, frame: Int) {
@@ -234,12 +203,11 @@ pub proof fn acts_until_frozen(game: RepeatingGame, frozen: Int, value: F64, fra
   claim game.firings_by(frame) <= game.firings_by(frozen)
   claim if frame >= frozen { identical(game.at(frame), value) }
 
+  // If it had been still on an earlier frame, it would have stayed so.
   if frame > frozen {
     stays_frozen(game, frozen, frame - 1)
-    stays_frozen(game, frozen, frame)
-  } else {
-    firings_rise(game, frame, frozen)
-    if frame > 0 and not game.acts_on(frame) { stays_frozen(game, frame - 1, frozen - 1) }
+  } else if frame > 0 and not game.acts_on(frame) {
+    stays_frozen(game, frame - 1, frozen - 1)
   }
 }
 
@@ -289,6 +257,7 @@ pub proof fn firing_is_first(game: RepeatingGame, k: Int, firing: Int, frame: In
   require game.has_firing(k, firing), frame >= 0
   claim (game.firings_by(frame) >= k) == (frame >= firing)
 
+  // The count never falls, on either side of the firing.
   if frame >= firing {
     firings_rise(game, firing, frame)
   } else {
