@@ -21,13 +21,4 @@ There are none.
 - A start or an increment that isn't finite at the timer's width is refused, and so is a NaN threshold. A timer may overflow, and a threshold may be infinite.
 - "Changes" is about bits, so a timer that starts at -0.0 and adds 0.0 freezes at frame 1, on 0.0.
 - A timer that never moves freezes short of a threshold that it doesn't meet, whichever way its increment points.
-
-### Repeating timers
-- The start, the increment and the period are first rounded to the width. Each frame adds the increment, and then tests once. Frame 0 is the start, and never fires.
-- Counting up, it fires at or above the period, and then resets to 0.0 or carries by subtracting the period. Counting down, it fires at or below zero, and then resets to the period or carries by adding it. A strict test doesn't fire on equality.
-- A carry is rounded to the width. An overflow fires, and a carry leaves it infinite.
-- It freezes on the first frame after which it never changes or fires. One that goes on firing never freezes, even if its value stays the same.
-- A firing that has no frame is either one that the timer freezes before, or one after the largest frame, and the caller is told which.
-- Its drift is the value, plus a period for each firing (minus, when counting down), less `start + frames × increment`. All three numbers count as they were given. It's infinite while the value is.
-- After rounding, the first of these that applies is refused, each with its own reason: a start, an increment or a period that isn't finite; a period that isn't above zero; an increment that's zero, or as large in size as the period; a start above the period when counting up, or below zero when counting down; a carry at 64 bits.
-- Making one that resets takes microseconds. One that carries may take up to a second and a few megabytes, whatever its numbers. Each question then takes under a millisecond.
+- A repeating timer's loop, its drift and its refusals are as README.md gives them. Making one that resets takes microseconds. One that carries may take up to a second and a few megabytes, whatever its numbers. Each question then takes under a millisecond.

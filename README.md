@@ -1,5 +1,5 @@
 # floattimer
-What will `timer += 1.0f / 60` hold after a month? This Stet package gives the frame-by-frame loop's answer, bit for bit, in a fraction of a microsecond. It also finds when the timer crosses a threshold, when it freezes, and how far it has drifted.
+What will `timer += 1.0f / 60` hold after a month? This Stet package gives the frame-by-frame loop's answer, bit for bit, in a fraction of a microsecond. It also finds when the timer crosses a threshold, when it freezes, and how far it has drifted. A [repeating timer](#repeating-timers), which fires and starts again, can be fast-forwarded too.
 
 Add it to your project with `stet add PATH/TO/THIS/FOLDER games/floattimer`.
 
@@ -54,14 +54,14 @@ A question that needs real additions takes up to about 30 ns, and one about a ti
 
 bench/survey.stet makes four million timers and asks 78 million questions, in a little over a second and under 4 MB.
 
-## What's proved
+## What's proved of a plain timer
 These hold for every start, increment, width, frame and threshold, in the code that runs. The prover doesn't know how a float operation rounds, so they **assume that each single operation gives IEEE 754's answer**. standard.stet says exactly what's assumed, and games.stet defines the loop. That loop takes its start and increment from `width.round`, and it's only tested that those are the floats nearest to the numbers that you gave.
 - A value is the frame-by-frame loop's, bit for bit.
 - A crossing is the first frame on which the loop meets the threshold, and the loop never meets one that's called unreachable.
 - A timer that `:moves_away` never takes a step toward the limit, and ends farther from it than it began. One that `:freezes_short` never takes a step away from the limit, or past it.
 - The timer changes on every frame up to the reported freeze, and holds the reported value from then on.
 - The drift is the exact error, rounded once, or the timer's own infinity after an overflow. That includes the fast path in F64s, and the fact about a timer's last places that it needs.
-- The package's one `panic`, which stands where a loop of real additions would otherwise run on, is never reached.
+- A plain timer's one `panic`, which stands where a loop of real additions would otherwise run on, is never reached.
 
 These assume nothing about rounding:
 - `Timer.new` and `crossing` refuse just the inputs that the table above names, where "rounded" is what `width.round` gives.
@@ -72,7 +72,7 @@ These assume nothing about rounding:
 
 The claims are on the calls in floattimer.stet, and laws.stet has those that span several. proofs/ has the lemmas, which tie the floats to a timer in exact integers (model.stet), and that to the lines. To read a file without its proofs, run `stet doc charting.stet --code`. In a project that adds this package, `stet add` can take two minutes or so, and the first `stet prove` about half a minute more than it would, to check its guards.
 
-## What's only tested
+## What's only tested of a plain timer
 - **The assumption.** If any part of it were false, the proofs that rest on it would still pass, and say nothing. standard.tests checks each part of it against exact integers, on generated floats that lean toward ties, zero, subnormals and overflow. It covers:
   - F64 arithmetic, and converting an Int.
   - The package's own `width.round` and `widths.add`, which do 16- and 32-bit arithmetic in F64s. The tests' plain loop adds real F32s instead.
@@ -87,3 +87,74 @@ The answers are tested too, with nothing assumed:
 - test/billions.stet compares every frame of a month at 32 and 64 bits, and every thousandth of a five-billion-frame countdown through zero.
 - For all four billion pairs of a 16-bit start and increment, slow/every_f16_timer.stet checks the freeze, and a value and a crossing on one frame. slow/every_f16.stet checks the plain version's leap. Build them like the demo. Each takes over a minute.
 - Drift is compared with exact fractions, big integers and a fused multiply-add.
+
+## Repeating timers
+A spawner adds a sixtieth on every frame, and on reaching 1 it fires and starts again.
+
+```stet
+import games/floattimer { RepeatingTimer }
+
+fn main() {
+  spawner = RepeatingTimer.new(0.0, 1.0 / 60.0, 1.0, :f32, :carry)
+  month = 30 * 24 * 60 * 60 * 60
+
+  Console.print("{spawner.value_after(month)}")    // 0.3820187747478485
+  Console.print("{spawner.firings_after(month)}")  // 2591999
+  Console.print("{spawner.drift_after(month)}")    // -0.6179812252161803
+
+  match spawner.firing(1_000_000) {
+    :at(frame) => Console.print("{frame}")         // 60000015
+    :freezes_first => Console.print("it sticks before then")
+    :after_largest_frame => Console.print("no Int can count that many frames")
+  }
+}
+```
+
+The start, the increment and the period are first rounded to the width. Frame 0 is the start, and never fires. Each later frame adds the increment, and then tests once:
+
+| Increment | It fires if | Or if strict | `:reset` then does | `:carry` then does |
+|-|-|-|-|-|
+| positive | `timer >= period` | `timer > period` | `timer = 0.0` | `timer -= period` |
+| negative | `timer <= 0.0` | `timer < 0.0` | `timer = period` | `timer += period` |
+
+A carry is rounded to the width, like any sum. A start far from firing just makes a longer first lap. An overflow fires, and a carry leaves it infinite.
+
+| Call | What it gives |
+|-|-|
+| `RepeatingTimer.new(start, increment, period, width, restart)` | A timer whose restart is `:reset` or `:carry`. For a strict test, add `is_strict: true`. |
+| `timer.value_after(frames)` | What's held at the end of that frame, after any reset or carry. Frames go from 0 to the largest Int, and a negative number is a panic, here and in the next two. |
+| `timer.firings_after(frames)` | How many times it has fired, including on that frame. |
+| `timer.drift_after(frames)` | The value, plus a period for each firing (minus, when counting down), less the exact `start + frames × increment`. That's for the three F64s that you gave, rounded once, so it includes what a reset throws away. It's infinite while the value is, or if it's too large for an F64. |
+| `timer.firing(k)` | `:at(frame)` for the kth firing, or else `:freezes_first` or `:after_largest_frame`. A k below 1 is a panic. |
+| `timer.freeze` | Its final `value`, and the first `frame` after which it never changes or fires. It's `none` for a timer that goes on firing, even if its value stays the same. |
+
+After rounding, `RepeatingTimer.new` fails with the first `RepeatingError` that applies:
+1. `:start_not_finite`, `:increment_not_finite` or `:period_not_finite`.
+2. `:period_not_above_zero`.
+3. `:increment_is_zero`, or `:increment_too_large` if it's at least as large in size as the period.
+4. `:start_past_firing`, for a start above the period when counting up, or below zero when counting down.
+5. `:carry_at_64_bits`. **A carry is only followed at 16 and 32 bits,** since at 64 its pattern can take too long to come round. A reset works at every width.
+
+### How it works
+Each lap is a plain timer (laps.stet), and depends only on the value that it starts from. So `RepeatingTimer.new` follows laps until one freezes or a firing leaves a value that it has seen before, and marks every 512th (repeating.stet). A question skips whole cycles by a division, and goes on from the nearest mark.
+
+Making a timer that resets takes under a microsecond, and so does a typical question about it. The slowest 32-bit carries that bench/carries.stet finds take 0.3 s and 2 MB to make, and 0.2 ms for a question. So make a carry once, and keep it.
+
+### What's proved
+These hold for every timer that `RepeatingTimer.new` returns, on the same assumption about floats as above. repeating_games.stet defines the loop.
+- A value is the frame-by-frame loop's, bit for bit, and so is the count of firings.
+- The kth firing is on the first frame by which k are counted. It's `:freezes_first` only if the timer freezes with fewer, and `:after_largest_frame` only if it never freezes and has fewer on that frame.
+- The timer changes or fires on every frame up to the reported freeze, and holds the reported value without firing from then on. With no freeze, it changes or fires on every frame.
+- The drift is the exact error, rounded once, or the timer's own infinity.
+
+These assume nothing about rounding:
+- `RepeatingTimer.new` refuses just the inputs that are listed above.
+- Every call ends. A question follows at most 512 laps, and then part of one.
+
+### What's only tested
+- **That following the laps doesn't give up.** It would be a panic if a timer neither froze nor repeated within 2^27 laps, or within the largest frame. repeating.stet argues that one always does, but that isn't proved. The tests count the laps of generated resets and 16-bit carries, and test/carries.stet makes 32-bit carries with millions of laps in a cycle.
+- **Which reason a refusal gives.**
+- **The assumption, and rounding your three numbers to the width,** as for a plain timer.
+- **Speed and memory,** which are measured by hand.
+
+The answers are tested too, with nothing assumed. Generated timers are compared with a plain loop within their first 10,000 frames, and by single steps at the ends of cycles and up to the largest frame. test/carries.stet runs real 32-bit loops for a month, and compares about one frame in 100,000. Drift is compared with known answers, and with a plain timer's until the first firing.
