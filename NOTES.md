@@ -12,10 +12,13 @@ There are none.
 6. I get my answer at once, however many frames or firings I ask about.
 7. A repeating timer's values, firings and freeze are my frame-by-frame loop's, bit for bit, and its drift is rounded only once.
 8. The kth firing is on the first frame by which k are counted. I'm told that it never comes only if the timer freezes first.
+9. The drift that I'm given for the frame of a drift's crossing is beyond my tolerance. That's the first such frame, even if the drift later comes back within it.
+10. I'm told that a timer stays within my tolerance only if it does, on every frame up to the largest.
 
 ## Other rules
 - The caller names a threshold's comparison: `>=`, `>`, `<=` or `<`. A start that already passes it crosses at frame 0, even if the timer then moves away.
 - Drift is measured from `start + frames × increment`, with no rounding, from the numbers as the caller gave them. So it includes what's lost by storing them at the timer's width.
+- A drift is beyond a tolerance if the size of what `drift_after` gives is greater, so an infinite one always is. Frame 0 counts. The tolerance isn't rounded to the width. Either zero is allowed, and one that's negative, infinite or a NaN is refused. Only plain timers take one.
 - The widths are IEEE 754's 16, 32 and 64 bits, rounding to nearest with ties to even. A game that keeps x87's extra bits or flushes subnormals to zero can get other values.
 - An increment has the timer's width. README.md has to warn that C's `timer += 0.02`, with no `f`, adds a wider one and can give another answer.
 - A start or an increment that isn't finite at the timer's width is refused, and so is a NaN threshold. A timer may overflow, and a threshold may be infinite.
