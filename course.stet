@@ -80,6 +80,16 @@ pub fn Course.value_on_any_line(self, frame: Int) -> F64? {
 inline fn Course.value_on_level(self, level: Int, time: Int) -> F64? {
   proved require time.abs() <= 1 << 59 and @levels().level_after(time.abs()) <= level + 1
 
+  offset = try @offset_on_level(level, time)
+  side = side_of(time)
+  places = ((@levels().size() + offset) ^ side) - side
+  F64(places) * powers_of_two[f64_fraction_bits + level - @fraction_bits] * @unit
+}
+
+// Returns the timer's offset, if it's on this level's line.
+inline fn Course.offset_on_level(self, level: Int, time: Int) -> Int? {
+  proved require time.abs() <= 1 << 59 and @levels().level_after(time.abs()) <= level + 1
+
   if not 1 <= level < 64 { return none }
 
   side = side_of(time)
@@ -90,11 +100,31 @@ inline fn Course.value_on_level(self, level: Int, time: Int) -> F64? {
   offset = intercept + time.abs() * stride
 
   // Going outward, an offset of up to one stride may be the level's first.
-  size = @levels().size()
-  if not (stride & ~side) < offset < size { return none }
+  if not (stride & ~side) < offset < @levels().size() { return none }
 
-  places = ((size + offset) ^ side) - side
-  F64(places) * powers_of_two[f64_fraction_bits + level - @fraction_bits] * @unit
+  offset
+}
+
+// Counts the equal steps that follow a frame after the start, to the end of its line. That's 0 if
+// it isn't on one.
+pub fn Course.steps_along_line(self, frame: Int) -> Places {
+  proved require 0 <= frame <= 1 << 58
+
+  time = frame - @origin
+  likely = @levels().level_after(time.abs())
+  @steps_on_level(likely, time)
+    else @steps_on_level(likely + 1, time)
+    else @steps_on_level(likely - 1, time)
+    else 0
+}
+
+fn Course.steps_on_level(self, level: Int, time: Int) -> Places? {
+  proved require time.abs() <= 1 << 59 and @levels().level_after(time.abs()) <= level + 1
+
+  offset = try @offset_on_level(level, time)
+  room = if time < 0 { offset - 1 } else { @levels().size() - 1 - offset }
+  proof strides.stride_fits(@levels(), level)
+  room / @levels().stride(level)
 }
 
 // When a timer gets past a limit: on a known frame, a few frames after one, or as it overflows.

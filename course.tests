@@ -49,3 +49,22 @@ test "nine in ten of a game's frames are on the likeliest line" {
   expect frames.all(frame => charted.value_on_any_line(frame) is not none)
   expect frames.count(frame => charted.value_on_likely_line(frame) is not none) >= 900
 }
+
+test "a line's steps are equal, and few frames are left between lines" (seed: u64) {
+  for game in awkward_loops(seed) {
+    charted = course_of(game)
+    plain = PlainTimer.new(game.start, game.increment, game.width)
+    var frame = 1, runs = 0
+    while frame < plain.freeze.frame {
+      steps = charted.steps_along_line(frame)
+      if steps > 0 {
+        first = plain.value_after(frame)
+        expect plain.value_after(frame + steps) == first + F64(steps) * (game.next(first) - first)
+      }
+
+      frame += steps + 1
+      runs += 1
+      expect runs <= 3 * charted.intercepts.size + most_additions
+    }
+  }
+}
