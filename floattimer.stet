@@ -48,11 +48,26 @@ InputError is Shown {
   }
 }
 
+// Says why a drift's tolerance was refused.
+pub type ToleranceError = tolerance_not_finite | tolerance_is_negative
+
+ToleranceError is Shown {
+  fn text(self) -> Text {
+    match self {
+      :tolerance_not_finite => "the tolerance isn't a finite number"
+      :tolerance_is_negative => "the tolerance is negative"
+    }
+  }
+}
+
 // The first frame on which a timer holds its final value. After an overflow, that's an infinity.
 pub data Freeze { frame: Frames, value: F64 }
 
 // The first frame that meets a threshold, or the reason that none does.
 pub type Crossing = at(Frames) | freezes_short | moves_away
+
+// The first frame whose drift is beyond a tolerance, unless there's none up to the largest frame.
+pub type DriftCrossing = at(Frames) | stays_within
 
 // A timer's whole future. `start` is the given one, rounded to the timer's width.
 pub type Timer {
@@ -297,4 +312,52 @@ simd fn Timer.crossing_by_adding(self, threshold: Threshold, from: Frames) -> Fr
   }
 
   standard.violated("a crossing is soon after the frame that its line gives")
+}
+
+// Finds the first frame whose drift, as `drift_after` gives it, is greater in size than the
+// tolerance. That may be frame 0. The tolerance isn't rounded to the timer's width.
+//
+// Unlike the value, the drift can turn back, since some levels round the increment up and others
+// round it down. But it goes one way along a run of equal steps, so a run that's within the
+// tolerance at both ends is within it throughout.
+pub fn Timer.drift_crossing(self, tolerance: F64) -> DriftCrossing fails ToleranceError {
+  if not tolerance.is_finite() { fail :tolerance_not_finite }
+  if tolerance < 0.0 { fail :tolerance_is_negative }
+
+  var first: Frames = 0
+  loop {
+    if @is_beyond(tolerance, first) { return :at(first) }
+
+    last = @end_of_run(first)
+    if last > first and @is_beyond(tolerance, last) {
+      return :at(@drift_crossing_in_run(tolerance, first, last))
+    }
+
+    if last == Int.max_value() { return :stays_within }
+    first = last + 1
+  }
+}
+
+fn Timer.is_beyond(self, tolerance: F64, frame: Frames) -> Bool {
+  @drift_after(frame).abs() > tolerance
+}
+
+// Returns the last frame of a run of equal steps, which is a line, the time after the freeze, or
+// else a single frame.
+fn Timer.end_of_run(self, first: Frames) -> Frames {
+  if first >= @freeze.frame { return Int.max_value() }
+  if first == 0 { return 0 }
+
+  first + @course.steps_along_line(first)
+}
+
+// Searches by halves, in a run that starts within the tolerance and ends beyond it.
+fn Timer.drift_crossing_in_run(self, tolerance: F64, first: Frames, last: Frames) -> Frames {
+  var inside = first, beyond = last
+  while beyond - inside > 1 {
+    middle = inside + (beyond - inside) / 2
+    if @is_beyond(tolerance, middle) { beyond = middle } else { inside = middle }
+  }
+
+  beyond
 }
