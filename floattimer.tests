@@ -401,3 +401,36 @@ test "a start near zero gives the plain version's answers" (seed: u64, chosen: u
   if not width.round(multiple * increment).is_finite() { return }
   expect_plain_answers(multiple * increment, increment, width, edit rng)
 }
+
+// A drift turns back at the end of a stretch, so a tolerance near that drift is the easiest to
+// miss.
+fn expect_plain_drift_crossings(game: Loop, edit rng: random.Rng) {
+  timer = timer_for(game)
+  plain = PlainTimer.new(game.start, game.increment, game.width)
+  var frames: List<Frames> = [plain.freeze.frame, Int(rng.next() >> 1), Int.max_value()]
+  for _ in 0..4 {
+    leg = rng.choice(plain.legs) else break
+    steps = leg.stretch.steps
+    frames.extend([0, rng.below(steps + 1), steps].map(offset => leg.frame + offset))
+  }
+
+  for frame in frames {
+    for tolerance in tolerances_near(plain.drift_after(frame)) {
+      expect timer.drift_crossing(tolerance) == plain.drift_crossing(tolerance)
+    }
+  }
+}
+
+test "an awkward timer's drift crosses where the plain version's does" (seed: u64, chosen: u8) {
+  var rng = random.new(seed)
+  games = awkward_loops(seed)
+  game = unstored(games[chosen % games.size], edit rng)
+  expect_plain_drift_crossings(game, edit rng)
+}
+
+test "a game clock's drift crosses where the plain version's does" (seed: u64, width: Width) {
+  var rng = random.new(seed)
+  start = [0.0, 1.0, 60.0, 7200.0][rng.below(4)] * rng.float()
+  increment = [1.0, -1.0][rng.below(2)] / F64(1 + rng.below(360))
+  expect_plain_drift_crossings(Loop { start, increment, width }, edit rng)
+}

@@ -39,3 +39,23 @@ test "any threshold is met on its crossing, and on no frame before it" (
     expect crossing is :at(first) and first <= frame
   }
 }
+
+test "any tolerance is exceeded on its crossing, and on no frame before it" (
+  start: F64,
+  increment: F64,
+  width: Width,
+  tolerance: F64,
+  drawn: Frames,
+  is_early: Bool,
+) {
+  timer = Timer.new(start, increment, width) catch _ { return }
+  if tolerance < 0.0 or not tolerance.is_finite() {
+    expect timer.drift_crossing(tolerance) fails _
+    return
+  }
+
+  frame = frame_of(timer, drawn, is_early)
+  crossing = timer.drift_crossing(tolerance)
+  if crossing is :at(first) { expect timer.drift_after(first).abs() > tolerance }
+  if timer.drift_after(frame).abs() > tolerance { expect crossing is :at(first) and first <= frame }
+}

@@ -2,7 +2,7 @@
 // stretch to the next with real additions, keeps them all, and answers by binary search.
 
 import ./exact
-import ./floattimer { Crossing, Frames, Freeze, Threshold, Width }
+import ./floattimer { Crossing, DriftCrossing, Frames, Freeze, Threshold, Width }
 import ./stretches { Stretch }
 import ./widths
 
@@ -79,4 +79,31 @@ fn moves_away(threshold: Threshold, start: F64, end: F64) -> Bool {
     :at_least(_) | :above(_) => end < start
     :at_most(_) | :below(_) => end > start
   }
+}
+
+// The drift goes one way along each leg, and after the freeze.
+pub fn PlainTimer.drift_crossing(self, tolerance: F64) -> DriftCrossing {
+  var spans: List<(Frames, Frames)> = []
+  for leg in @legs { spans.push((leg.frame, leg.frame + leg.stretch.steps)) }
+  spans.push((@freeze.frame, Int.max_value()))
+  for (first, last) in spans {
+    if not @is_within(tolerance, first) { return :at(first) }
+    if @is_within(tolerance, last) { continue }
+
+    // This builds up the last frame that's within the tolerance, a bit at a time.
+    var frame = first
+    for bit in reverse 0..63 {
+      if 1 << bit <= last - frame and @is_within(tolerance, frame + (1 << bit)) {
+        frame += 1 << bit
+      }
+    }
+
+    return :at(frame + 1)
+  }
+
+  :stays_within
+}
+
+fn PlainTimer.is_within(self, tolerance: F64, frame: Frames) -> Bool {
+  -tolerance <= @drift_after(frame) <= tolerance
 }

@@ -26,6 +26,8 @@ fn main() {
       bench.time("crossing", questions, asked => {
         asked.timer.crossing(:at_least(F64(asked.frames) * asked.increment))
       })
+
+      bench.time("drift_crossing", questions, asked => asked.timer.drift_crossing(1.0))
     })
 
     Console.print("{width.name}\n{report.text()}")
