@@ -7,7 +7,8 @@
 // The few frames below level 1 have no line, and a tie can put a level's first frame off its line.
 // The caller reaches those by real additions, from a frame shortly before.
 
-part charting, proofs/charts, proofs/coverage, proofs/passings, proofs/units, proofs/values
+part charting
+part proofs/charts, proofs/coverage, proofs/passings, proofs/runs, proofs/units, proofs/values
 
 import ./games { Game }
 import ./levels as strides { Digits, Level, Levels, Places }

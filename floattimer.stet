@@ -15,6 +15,7 @@ import ./games { Game }
 import ./laps
 import ./proofs/crossings { meets }
 import ./proofs/drifts
+import ./proofs/tolerances { Watch }
 import ./repeating
 import ./standard { conversions_are_standard, floats_are_standard }
 import ./thresholds { Bar }
@@ -90,6 +91,10 @@ internal spec fn Timer.game(self) -> Game {
 
 // The start and the increment, before they were stored at the width.
 internal spec fn Timer.given(self) -> (F64, F64) { (@given_start, @given_increment) }
+
+internal spec fn Timer.watch(self, tolerance: F64) -> Watch {
+  Watch { game: @game(), start: @given_start, increment: @given_increment, tolerance }
+}
 
 spec fn Timer.is_charted(self) -> Bool {
   @game().is_sound()
@@ -321,11 +326,34 @@ simd fn Timer.crossing_by_adding(self, threshold: Threshold, from: Frames) -> Fr
 // round it down. But it goes one way along a run of equal steps, so a run that's within the
 // tolerance at both ends is within it throughout.
 pub fn Timer.drift_crossing(self, tolerance: F64) -> DriftCrossing fails ToleranceError {
+  spec applies = floats_are_standard() and conversions_are_standard()
+  spec watch = @watch(tolerance)
+
+  claim fails == not (0.0 <= tolerance < F64.infinity())
+
+  // A crossing is the first frame on which the loop's drift exceeds the tolerance. If there's none,
+  // it never does.
+  claim if succeeds and applies {
+    if result is :at(crossed) {
+      watch.is_exceeded(crossed) and every frame in 0..crossed { not watch.is_exceeded(frame) }
+    } else {
+      every frame in 0..=Int.max_value() { not watch.is_exceeded(frame) }
+    }
+  }
+
+  claim terminates
+
   if not tolerance.is_finite() { fail :tolerance_not_finite }
   if tolerance < 0.0 { fail :tolerance_is_negative }
 
   var first: Frames = 0
   loop {
+    invariant if applies {
+      every frame in 0..first { not watch.is_exceeded(frame) }
+    }
+
+    decreases Int.max_value() - first
+
     if @is_beyond(tolerance, first) { return :at(first) }
 
     last = @end_of_run(first)
@@ -333,31 +361,74 @@ pub fn Timer.drift_crossing(self, tolerance: F64) -> DriftCrossing fails Toleran
       return :at(@drift_crossing_in_run(tolerance, first, last))
     }
 
+    proof if applies { tolerances.run_is_within(watch, first, last, last) }
     if last == Int.max_value() { return :stays_within }
     first = last + 1
   }
 }
 
 fn Timer.is_beyond(self, tolerance: F64, frame: Frames) -> Bool {
-  @drift_after(frame).abs() > tolerance
+  spec applies = floats_are_standard() and conversions_are_standard()
+
+  proved require tolerance.is_finite()
+  claim if applies { result == @watch(tolerance).is_exceeded(frame) }
+
+  drift = @drift_after(frame)
+  proof if applies {
+    tolerances.drift_shows_excess(@watch(tolerance), frame, drift)
+  }
+
+  drift.abs() > tolerance
 }
 
 // Returns the last frame of a run of equal steps, which is a line, the time after the freeze, or
 // else a single frame.
 fn Timer.end_of_run(self, first: Frames) -> Frames {
-  if first >= @freeze.frame { return Int.max_value() }
+  claim result >= first
+  claim if floats_are_standard() { @game().is_run(first, result) }
+
+  if first >= @freeze.frame {
+    proof if floats_are_standard() {
+      games.frozen_is_run(@game(), @freeze.frame, first, Int.max_value())
+    }
+
+    return Int.max_value()
+  }
+
+  proof games.one_frame_is_run(@game(), 0)
   if first == 0 { return 0 }
+
+  proof if floats_are_standard() {
+    course.lines_give_run(@course, @game(), @freeze.frame, first)
+  }
 
   first + @course.steps_along_line(first)
 }
 
 // Searches by halves, in a run that starts within the tolerance and ends beyond it.
 fn Timer.drift_crossing_in_run(self, tolerance: F64, first: Frames, last: Frames) -> Frames {
+  spec applies = floats_are_standard() and conversions_are_standard()
+  spec watch = @watch(tolerance)
+
+  proved require tolerance.is_finite() and first < last
+  proved require if applies {
+    @game().is_run(first, last) and not watch.is_exceeded(first) and watch.is_exceeded(last)
+  }
+
+  claim if applies {
+    watch.is_exceeded(result) and every frame in first..result { not watch.is_exceeded(frame) }
+  }
+
   var inside = first, beyond = last
   while beyond - inside > 1 {
+    invariant first <= inside < beyond <= last
+    invariant if applies { not watch.is_exceeded(inside) and watch.is_exceeded(beyond) }
+    decreases beyond - inside
+
     middle = inside + (beyond - inside) / 2
     if @is_beyond(tolerance, middle) { beyond = middle } else { inside = middle }
   }
 
+  proof if applies { tolerances.run_is_within(watch, first, inside, last) }
   beyond
 }

@@ -2,12 +2,13 @@
 // assumption in standard.stet, and laws.tests and repeating.tests try them without it. The
 // package's users can't import this file.
 
-import ./floattimer { Crossing, Frames, Freeze, Threshold, Timer, Width }
+import ./floattimer { Crossing, DriftCrossing, Frames, Freeze, Threshold, Timer, Width }
 import ./games
 import ./proofs/crossings
+import ./proofs/tolerances
 import ./repeating { Firing, Ordinal, RepeatingTimer }
 import ./repeating_games
-import ./standard { floats_are_standard }
+import ./standard { conversions_are_standard, floats_are_standard }
 import ./widths
 
 // What a timer answers about a frame, and about the one before it if there is one.
@@ -88,6 +89,29 @@ pub fn crosses_on_time(
     before: timer.value_after(previous),
     value: timer.value_after(frame),
   }
+}
+
+// A tolerance's crossing, beside the drift on some frame.
+pub data DriftSighting { crossing: DriftCrossing, drift: F64 }
+
+pub fn drifts_on_time(timer: Timer, tolerance: F64, frame: Frames) -> DriftSighting {
+  spec applies = succeeds and floats_are_standard() and conversions_are_standard()
+
+  // The drift that's given for the crossing's frame is beyond the tolerance.
+  claim if applies and result.crossing == :at(frame) { result.drift.abs() > tolerance }
+
+  // It's within it on each frame before that, and on every frame if the timer is said to stay so.
+  claim if applies and not (result.crossing is :at(first) and first <= frame) {
+    -tolerance <= result.drift <= tolerance
+  }
+
+  crossing = timer.drift_crossing(tolerance)
+  drift = timer.drift_after(frame)
+  proof if floats_are_standard() and conversions_are_standard() {
+    tolerances.drift_shows_excess(timer.watch(tolerance), frame, drift)
+  }
+
+  DriftSighting { crossing, drift }
 }
 
 // What a repeating timer answers about a frame.

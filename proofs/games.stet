@@ -138,3 +138,33 @@ proof fn adds_zero(width: Width, float: F64, zero: F64) {
   floats.exact_has_sign(float)
   floats.exact_keeps_order(sum, float)
 }
+
+pub spec fn Game.step_after(self, frame: Int) -> Int { exact(@at(frame + 1)) - exact(@at(frame)) }
+
+// Whether a frame's value is where steps of this exact size would lead from an earlier one's.
+pub spec fn Game.is_steps_from(self, first: Int, frame: Int, step: Int) -> Bool {
+  @at(frame).is_finite() == @at(first).is_finite()
+    and exact(@at(frame)) == exact(@at(first)) + (frame - first) * step
+}
+
+// Whether all the steps between two frames are equal.
+pub spec fn Game.is_run(self, first: Int, last: Int) -> Bool {
+  opaque
+
+  every frame in first..=last { @is_steps_from(first, frame, @step_after(first)) }
+}
+
+pub proof fn one_frame_is_run(game: Game, frame: Int) { claim game.is_run(frame, frame) }
+
+pub proof fn frozen_is_run(game: Game, frozen: Int, first: Int, last: Int) {
+  require 0 <= frozen <= first, not game.changes_on(frozen + 1)
+  claim game.is_run(first, last)
+
+  stays_frozen(game, frozen, first)
+  stays_frozen(game, frozen, first + 1)
+  prove every frame in first..=last {
+    game.is_steps_from(first, frame, game.step_after(first))
+  } by {
+    stays_frozen(game, frozen, frame)
+  }
+}
