@@ -96,6 +96,8 @@ internal spec fn Timer.watch(self, tolerance: F64) -> Watch {
   Watch { game: @game(), start: @given_start, increment: @given_increment, tolerance }
 }
 
+spec fn Timer.runs_from(self, frame: Int) -> Int { @course.runs_from(frame, @freeze.frame) }
+
 spec fn Timer.is_charted(self) -> Bool {
   @game().is_sound()
     and @game().freezes(@freeze.frame, @freeze.value)
@@ -342,12 +344,18 @@ pub fn Timer.drift_crossing(self, tolerance: F64) -> DriftCrossing fails Toleran
   }
 
   claim terminates
+  claim if floats_are_standard() { Timer.drift_after.calls.size <= 10_000 }
 
   if not tolerance.is_finite() { fail :tolerance_not_finite }
   if tolerance < 0.0 { fail :tolerance_is_negative }
 
+  proof if floats_are_standard() { course.runs_are_few(@course, @game(), @freeze.frame) }
   var first: Frames = 0
   loop {
+    invariant if floats_are_standard() {
+      Timer.drift_after.calls.size + 2 * @runs_from(first) <= 2 * @runs_from(0)
+    }
+
     invariant if applies {
       every frame in 0..first { not watch.is_exceeded(frame) }
     }
@@ -372,6 +380,7 @@ fn Timer.is_beyond(self, tolerance: F64, frame: Frames) -> Bool {
 
   proved require tolerance.is_finite()
   claim if applies { result == @watch(tolerance).is_exceeded(frame) }
+  claim Timer.drift_after.calls.size <= 1
 
   drift = @drift_after(frame)
   proof if applies {
@@ -385,6 +394,7 @@ fn Timer.is_beyond(self, tolerance: F64, frame: Frames) -> Bool {
 // else a single frame.
 fn Timer.end_of_run(self, first: Frames) -> Frames {
   claim result >= first
+  claim result == Int.max_value() or @runs_from(result + 1) < @runs_from(first)
   claim if floats_are_standard() { @game().is_run(first, result) }
 
   if first >= @freeze.frame {
@@ -419,8 +429,12 @@ fn Timer.drift_crossing_in_run(self, tolerance: F64, first: Frames, last: Frames
     watch.is_exceeded(result) and every frame in first..result { not watch.is_exceeded(frame) }
   }
 
+  claim Timer.drift_after.calls.size <= 63
+
   var inside = first, beyond = last
   while beyond - inside > 1 {
+    invariant Timer.drift_after.calls.size <= 63
+    invariant beyond - inside <= 1 << (63 - Timer.drift_after.calls.size)
     invariant first <= inside < beyond <= last
     invariant if applies { not watch.is_exceeded(inside) and watch.is_exceeded(beyond) }
     decreases beyond - inside
