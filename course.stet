@@ -124,7 +124,6 @@ fn Course.steps_on_level(self, level: Int, time: Int) -> Places? {
 
   offset = try @offset_on_level(level, time)
   room = if time < 0 { offset - 1 } else { @levels().size() - 1 - offset }
-  proof strides.stride_fits(@levels(), level)
   room / @levels().stride(level)
 }
 

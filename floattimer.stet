@@ -356,6 +356,7 @@ pub fn Timer.drift_crossing(self, tolerance: F64) -> DriftCrossing fails Toleran
       Timer.drift_after.calls.size + 2 * @runs_from(first) <= 2 * @runs_from(0)
     }
 
+    // No crossing has been skipped.
     invariant if applies {
       every frame in 0..first { not watch.is_exceeded(frame) }
     }
@@ -433,10 +434,9 @@ fn Timer.drift_crossing_in_run(self, tolerance: F64, first: Frames, last: Frames
 
   var inside = first, beyond = last
   while beyond - inside > 1 {
-    invariant Timer.drift_after.calls.size <= 63
-    invariant beyond - inside <= 1 << (63 - Timer.drift_after.calls.size)
-    invariant first <= inside < beyond <= last
+    // The crossing is after `inside`, and no later than `beyond`.
     invariant if applies { not watch.is_exceeded(inside) and watch.is_exceeded(beyond) }
+    invariant beyond - inside <= 1 << (63 - Timer.drift_after.calls.size)
     decreases beyond - inside
 
     middle = inside + (beyond - inside) / 2

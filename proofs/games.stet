@@ -161,7 +161,6 @@ pub proof fn frozen_is_run(game: Game, frozen: Int, first: Int, last: Int) {
   claim game.is_run(first, last)
 
   stays_frozen(game, frozen, first)
-  stays_frozen(game, frozen, first + 1)
   prove every frame in first..=last {
     game.is_steps_from(first, frame, game.step_after(first))
   } by {

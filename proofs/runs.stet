@@ -52,16 +52,9 @@ proof fn line_is_run(
   rise = stride * model.place(level)
   step = if game.increment < 0.0 { -rise } else { rise }
   prove every frame in first..=last { game.is_steps_from(first, frame, step) } by {
-    mul_monotonic(first, frame, stride)
-    mul_monotonic(frame, last, stride)
     line_gives_height(course, game, freeze, level, side, first)
     line_gives_height(course, game, freeze, level, side, frame)
-    prove model.at(frame) == model.at(first) + (frame - first) * rise
   }
-
-  prove game.is_steps_from(first, first + 1, step)
-  prove game.step_after(first) == step
-  unfold game.is_run(first, last)
 }
 
 proof fn level_gives_run(course: Course, game: Game, freeze: Int, level: Int, frame: Int) {
@@ -73,7 +66,6 @@ proof fn level_gives_run(course: Course, game: Game, freeze: Int, level: Int, fr
   claim if course.steps_on_level(level, time) is some(steps) { game.is_run(frame, frame + steps) }
 
   side = if time < 0 { -1 } else { 0 }
-  games.one_frame_is_run(game, frame)
   if course.steps_on_level(level, time) is some(steps) and steps > 0 {
     frame_fits_line(course, game, freeze, level, side, frame)
     line_is_run(course, game, freeze, level, side, frame, frame + steps)
@@ -85,7 +77,6 @@ pub proof fn lines_give_run(course: Course, game: Game, freeze: Int, frame: Int)
   claim game.is_run(frame, frame + course.steps_along_line(frame))
 
   likely = course.levels().level_after((frame - course.origin).abs())
-  games.one_frame_is_run(game, frame)
   level_gives_run(course, game, freeze, likely, frame)
   level_gives_run(course, game, freeze, likely + 1, frame)
   level_gives_run(course, game, freeze, likely - 1, frame)
@@ -116,10 +107,6 @@ proof fn lines_end_in_order(course: Course, model: Model, early: Int, late: Int)
   (low, high) = (early - course.first_outward, late - course.first_outward)
   if high < 0 { models.floors_rise(model, -high, -low) }
   if low >= 0 { models.floors_rise(model, low + 2, high + 2) }
-  if low < 0 <= high {
-    models.level_ends(model, -low)
-    models.level_ends(model, high + 2)
-  }
 }
 
 proof fn run_leaves_line(course: Course, game: Game, freeze: Int, level: Int, frame: Int) {
@@ -198,6 +185,5 @@ pub proof fn runs_are_few(course: Course, game: Game, freeze: Int) {
   require course.describes(game, freeze), freeze <= 1 << 58
   claim course.runs_from(0, freeze) <= 46 * 107
 
-  unfold course.runs_from(0, freeze)
   few_runs_remain(course, game, freeze, 1, 0, 0)
 }

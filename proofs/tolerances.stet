@@ -27,7 +27,6 @@ pub proof fn drift_shows_excess(watch: Watch, frame: Int, drift: F64) {
   require sums.is_excess(drift, watch.game.at(frame), watch.start, frame, watch.increment)
   claim (drift.abs() > watch.tolerance) == watch.is_exceeded(frame) and not drift.is_nan()
 
-  unfold watch.is_exceeded(frame)
   crossings.frames_are_in_order(watch.game, 0, frame)
   floats.width_has_limits(:f64)
   floats.exact_has_sign(drift)
@@ -40,14 +39,11 @@ proof fn frame_is_within(watch: Watch, first: Int, frame: Int, last: Int, step: 
   require watch.game.is_steps_from(first, frame, step), watch.game.is_steps_from(first, last, step)
   claim not watch.is_exceeded(frame)
 
-  unfold watch.is_exceeded(first)
-  unfold watch.is_exceeded(frame)
-  unfold watch.is_exceeded(last)
-  floats.width_has_limits(:f64)
   slope = step - exact(watch.increment)
-  prove watch.error(frame) == watch.error(first) + (frame - first) * slope
   prove watch.error(last) == watch.error(frame) + (last - frame) * slope
   (low, high) = if slope < 0 { (last, first) } else { (first, last) }
+
+  // The frame's error is between the two ends' errors, and so it's rounded to between them too.
   prove watch.error(low) <= watch.error(frame) <= watch.error(high)
   rounding.rounding_keeps_order(watch.error(low), watch.error(frame), size_of(:f64))
   rounding.rounding_keeps_order(watch.error(frame), watch.error(high), size_of(:f64))
@@ -58,7 +54,6 @@ pub proof fn run_is_within(watch: Watch, first: Int, inside: Int, last: Int) {
   require first <= inside <= last, watch.game.is_run(first, last)
   require not watch.is_exceeded(first), not watch.is_exceeded(inside)
   claim every frame in first..=inside { not watch.is_exceeded(frame) } by {
-    unfold watch.game.is_run(first, last)
     frame_is_within(watch, first, frame, inside, watch.game.step_after(first))
   }
 }
