@@ -5,7 +5,7 @@ There are none.
 
 ## Rules that must always hold
 1. The value after any number of frames is the one that my frame-by-frame loop would hold, bit for bit, including ties and passes through zero.
-2. A reported crossing is the first frame that meets my threshold.
+2. A threshold's reported crossing is the first frame that meets my threshold.
 3. My threshold is called unreachable only when the timer freezes short of it or moves away.
 4. A plain timer changes on every frame up to the reported freeze, and never after it.
 5. The drift is the timer's true error, with no error of its own but one last rounding.
@@ -18,7 +18,6 @@ There are none.
 ## Other rules
 - The caller names a threshold's comparison: `>=`, `>`, `<=` or `<`. A start that already passes it crosses at frame 0, even if the timer then moves away.
 - Drift is measured from `start + frames × increment`, with no rounding, from the numbers as the caller gave them. So it includes what's lost by storing them at the timer's width.
-- A drift is beyond a tolerance if the size of what `drift_after` gives is greater, so an infinite one always is. Frame 0 counts. The tolerance isn't rounded to the width. Either zero is allowed, and one that's negative, infinite or a NaN is refused. Only plain timers take one.
 - The widths are IEEE 754's 16, 32 and 64 bits, rounding to nearest with ties to even. A game that keeps x87's extra bits or flushes subnormals to zero can get other values.
 - An increment has the timer's width. README.md has to warn that C's `timer += 0.02`, with no `f`, adds a wider one and can give another answer.
 - A start or an increment that isn't finite at the timer's width is refused, and so is a NaN threshold. A timer may overflow, and a threshold may be infinite.

@@ -1,5 +1,5 @@
 # floattimer
-What will `timer += 1.0f / 60` hold after a month? This Stet package gives the frame-by-frame loop's answer, bit for bit, in a fraction of a microsecond. It also finds when the timer crosses a threshold, when it freezes, and how far it has drifted. A [repeating timer](#repeating-timers), which fires and starts again, can be fast-forwarded too.
+What will `timer += 1.0f / 60` hold after a month? This Stet package gives the frame-by-frame loop's answer, bit for bit, in a fraction of a microsecond. It also finds when the timer crosses a threshold, when it freezes, how far it has drifted, and when that's first more than you can tolerate. A [repeating timer](#repeating-timers), which fires and starts again, can be fast-forwarded too.
 
 Add it to your project with `stet add PATH/TO/THIS/FOLDER games/floattimer`.
 
@@ -20,6 +20,12 @@ fn main() {
     :freezes_short => Console.print("it sticks at {timer.freeze.value}")
     :moves_away => Console.print("it runs the other way")
   }
+
+  // How long can a session last before the clock is more than a second off?
+  match timer.drift_crossing(1.0) {
+    :at(frame) => Console.print("{frame}")              // 82623
+    :stays_within => Console.print("as long as an Int can count")
+  }
 }
 ```
 
@@ -33,14 +39,19 @@ demo/main.stet prints a report on that clock at each width. To run it: `stet bui
 | `timer.crossing(threshold)` | `:at(frame)` for the first frame that's `:at_least(x)`, `:above(x)`, `:at_most(x)` or `:below(x)`, where the start is frame 0. If there's none, `:freezes_short` or `:moves_away`. It fails if x is a NaN. |
 | `timer.freeze` | The timer's final `value`, and the first `frame` that has it. Every timer freezes, and one that overflows does so at an infinity. |
 | `timer.drift_after(frames)` | The value minus the exact `start + frames × increment`, for the F64s that you gave, rounded once. It's infinite if the timer has overflowed, or if the drift is too large for an F64. |
+| `timer.drift_crossing(tolerance)` | `:at(frame)` for the first frame whose `drift_after` is greater in size than the tolerance, ahead or behind. Equal is still within, an infinite drift never is, and frame 0 counts. If there's none up to and including the largest Int, `:stays_within`. It fails with a `ToleranceError` if the tolerance is negative, infinite or a NaN. Either zero is allowed. |
 | `width.round(x)` | The float of that width that's nearest to x. |
 
-Values of every width are passed as F64s, which hold them exactly. A threshold isn't rounded, so for a game's `timer >= 0.7f`, pass `:at_least(Width.f32.round(0.7))`.
+Values of every width are passed as F64s, which hold them exactly. A threshold isn't rounded, so for a game's `timer >= 0.7f`, pass `:at_least(Width.f32.round(0.7))`. A tolerance isn't rounded either.
+
+A drift can turn back, so it may be within the tolerance again after its crossing. The clock above is more than a second ahead on frame 82,623, back within a second on frame 157,737, and more than a second behind on frame 188,457.
 
 The loop that's matched adds two floats of the same width, and rounds to nearest with ties to even, as IEEE 754 does by default. In C, that's `timer += 1.0f / 60` for a float. Without the `f`, C adds a double, which this package doesn't follow. A float that adds `0.02` reaches `0.1f` on frame 5, while one that adds `0.02f` takes 6, and 6 is the answer here.
 
 ## How it works
 Between neighboring powers of two, floats are evenly spaced, so a timer's values there lie on a straight line. One integer division says how many steps fit, and where the next line starts. `Timer.new` leaps like that to the freeze (charting.stet), and keeps one number for each line. A question finds its line from an exponent, with no search (course.stet). The few frames around zero, and the first on each line, are reached by real additions.
+
+Along a line, and after the freeze, the drift only goes one way. So `drift_crossing` looks at both ends of each line and at the frames between lines, in order, and searches by halves where it first finds a drift that's beyond the tolerance.
 
 These are the best times from bench/main.stet, on one core of a Xeon server:
 
@@ -50,22 +61,24 @@ These are the best times from bench/main.stet, on one core of a Xeon server:
 | f32 | 100 ns | 7 ns | 9 ns | 10 ns |
 | f64 | 200 ns | 7 ns | 9 ns | 9 ns |
 
-A question that needs real additions takes up to about 30 ns, and one about a timer with a subnormal increment up to about 250 ns. A drift whose terms are far apart in size, as with a start of 1e-17, needs big integers and takes about 500 ns. A timer takes 96 bytes, and 8 more for each power of two that it passes.
+A question that needs real additions takes up to about 30 ns, and one about a timer with a subnormal increment up to about 250 ns. A drift whose terms are far apart in size, as with a start of 1e-17, needs big integers and takes about 500 ns. `drift_crossing` takes 1 to 2 µs for a game's clock, and the slowest that a random search found took 50 µs. A timer takes 96 bytes, and 8 more for each power of two that it passes.
 
 bench/survey.stet makes four million timers and asks 78 million questions, in a little over a second and under 4 MB.
 
 ## What's proved of a plain timer
-These hold for every start, increment, width, frame and threshold, in the code that runs. The prover doesn't know how a float operation rounds, so they **assume that each single operation gives IEEE 754's answer**. standard.stet says exactly what's assumed, and games.stet defines the loop. That loop takes its start and increment from `width.round`, and it's only tested that those are the floats nearest to the numbers that you gave.
+These hold for every start, increment, width, frame, threshold and tolerance, in the code that runs. The prover doesn't know how a float operation rounds, so they **assume that each single operation gives IEEE 754's answer**. standard.stet says exactly what's assumed, and games.stet defines the loop. That loop takes its start and increment from `width.round`, and it's only tested that those are the floats nearest to the numbers that you gave.
 - A value is the frame-by-frame loop's, bit for bit.
 - A crossing is the first frame on which the loop meets the threshold, and the loop never meets one that's called unreachable.
 - A timer that `:moves_away` never takes a step toward the limit, and ends farther from it than it began. One that `:freezes_short` never takes a step away from the limit, or past it.
 - The timer changes on every frame up to the reported freeze, and holds the reported value from then on.
 - The drift is the exact error, rounded once, or the timer's own infinity after an overflow. That includes the fast path in F64s, and the fact about a timer's last places that it needs.
+- A drift's crossing is the first frame on which `drift_after` is beyond the tolerance. A timer that `:stays_within` is within it on every frame up to the largest.
+- `drift_crossing` works out at most 10,000 drifts, however late the crossing is.
 - A plain timer's one `panic`, which stands where a loop of real additions would otherwise run on, is never reached.
 
 These assume nothing about rounding:
-- `Timer.new` and `crossing` refuse just the inputs that the table above names, where "rounded" is what `width.round` gives.
-- `Timer.new` and each question end. `Timer.new` makes at most 106 calls of `Levels.leap` and 6 real additions. A value or a drift takes at most 64 real additions, and a crossing 128.
+- `Timer.new`, `crossing` and `drift_crossing` refuse just the inputs that the table above names, where "rounded" is what `width.round` gives.
+- `Timer.new` and each question end. `Timer.new` makes at most 106 calls of `Levels.leap` and 6 real additions. A value or a drift takes at most 64 real additions, and a threshold's crossing 128.
 - A leap takes every step that stays between its powers of two, and no more.
 - No index, overflow or division in the package's own code can panic. That doesn't cover the libraries that it calls, `half` and `big`.
 - `value_after` and `crossing` don't allocate. That's checked for this project's native build, and not for an importer's or for JavaScript.
@@ -79,14 +92,16 @@ The claims are on the calls in floattimer.stet, and laws.stet has those that spa
   - For a drift that doesn't fit in F64s, the libraries' rounding of an i128 or a big integer.
 - **Rounding your numbers to the width.** The assumption leaves out any number with bits finer than the width's smallest float, such as 1/60 at 16 bits. widths.tests tries numbers between every two 16-bit floats, and between 32-bit floats of every size.
 - **The four comparisons.** The claims take their meaning from `Threshold.is_met_by`. The tests have their own reading.
-- **Speed.** The proved limits are loose. The tests check that a question is at most 16 frames from a line, that nine in ten of a game's frames need no second try, and that a game's drift needs only F64s. The times above are measured by hand.
+- **Which reason a refusal gives.**
+- **Speed.** The proved limits are loose. The tests check that a question is at most 16 frames from a line, that `drift_crossing` takes few frames singly between lines, that nine in ten of a game's frames need no second try, and that a game's drift needs only F64s. The times above are measured by hand.
 
 The answers are tested too, with nothing assumed:
 - Generated timers of each width are compared with a plain loop for their first 300 frames. Beyond that, single additions are checked in every stretch up to the freeze, and on any frame in laws.tests.
-- Every answer is compared with a plain version's (leaping.tests and stretches.stet), at both ends of every stretch and inside it, for generated timers and for games' clocks.
+- Every answer is compared with a plain version's (leaping.tests and stretches.stet), at both ends of every stretch and inside it, for generated timers and for games' clocks. For a drift's crossing, the tolerances are the drifts there on four of each timer's stretches.
 - test/billions.stet compares every frame of a month at 32 and 64 bits, and every thousandth of a five-billion-frame countdown through zero.
 - For all four billion pairs of a 16-bit start and increment, slow/every_f16_timer.stet checks the freeze, and a value and a crossing on one frame. slow/every_f16.stet checks the plain version's leap. Build them like the demo. Each takes over a minute.
 - Drift is compared with exact fractions, big integers and a fused multiply-add.
+- A drift's crossing is compared with a frame-by-frame search of `drift_after`: for generated timers' first 300 frames, for some 16-bit timers' whole lives, and for a sample of tolerances over a month at 32 and 64 bits.
 
 ## Repeating timers
 A spawner adds a sixtieth on every frame, and on reaching 1 it fires and starts again.
