@@ -66,20 +66,20 @@ A question that needs real additions takes up to about 30 ns, and one about a ti
 bench/survey.stet makes four million timers and asks 78 million questions, in a little over a second and under 4 MB.
 
 ## What's proved of a plain timer
-These hold for every start, increment, width, frame, threshold and tolerance, in the code that runs. The prover doesn't know how a float operation rounds, so they **assume that each single operation gives IEEE 754's answer**. standard.stet says exactly what's assumed, and games.stet defines the loop. That loop takes its start and increment from `width.round`, and it's only tested that those are the floats nearest to the numbers that you gave.
+These hold for every start, increment, width, frame, threshold and tolerance, in the code that runs. The prover doesn't know how a float operation rounds, so they **assume that each single operation gives IEEE 754's answer**. That includes the package's own rounding to 16 and 32 bits, both of your numbers and of each sum, which is only tested. standard.stet says exactly what's assumed, and games.stet defines the loop.
 - A value is the frame-by-frame loop's, bit for bit.
 - A crossing is the first frame on which the loop meets the threshold, and the loop never meets one that's called unreachable.
 - A timer that `:moves_away` never takes a step toward the limit, and ends farther from it than it began. One that `:freezes_short` never takes a step away from the limit, or past it.
 - The timer changes on every frame up to the reported freeze, and holds the reported value from then on.
-- The drift is the exact error, rounded once, or the timer's own infinity after an overflow. That includes the fast path in F64s, and the fact about a timer's last places that it needs.
+- The drift is the exact error, rounded once, or the timer's own infinity after an overflow.
 - A drift's crossing is the first frame on which `drift_after` is beyond the tolerance. A timer that `:stays_within` is within it on every frame up to the largest.
 - `drift_crossing` works out at most 10,000 drifts, however late the crossing is.
-- A plain timer's one `panic`, which stands where a loop of real additions would otherwise run on, is never reached.
+- No call gives up with a `panic` of the package's own. Passing a negative number of frames is still a panic, in your code.
 
 These assume nothing about rounding:
 - `Timer.new`, `crossing` and `drift_crossing` refuse just the inputs that the table above names, where "rounded" is what `width.round` gives.
-- `Timer.new` and each question end. `Timer.new` makes at most 106 calls of `Levels.leap` and 6 real additions. A value or a drift takes at most 64 real additions, and a threshold's crossing 128.
-- A leap takes every step that stays between its powers of two, and no more.
+- `Timer.new` and each question end. `Timer.new` takes at most 106 leaps from one power of two to the next, and 6 real additions. A value or a drift takes at most 64 real additions, and a threshold's crossing 128.
+- Given the size of a step, a leap takes every step that stays between its powers of two, and no more.
 - No index, overflow or division in the package's own code can panic. That doesn't cover the libraries that it calls, `half` and `big`.
 - `value_after` and `crossing` don't allocate. That's checked for this project's native build, and not for an importer's or for JavaScript.
 
@@ -164,7 +164,8 @@ These hold for every timer that `RepeatingTimer.new` returns, on the same assump
 
 These assume nothing about rounding:
 - `RepeatingTimer.new` refuses just the inputs that are listed above.
-- Every call ends. A question follows at most 512 laps, and then part of one.
+- No call runs for ever. That each ends with an answer or a refusal, and not by giving up, is only tested.
+- A question follows at most 512 laps, and then part of one.
 
 ### What's only tested
 - **That following the laps doesn't give up.** It would be a panic if a timer neither froze nor repeated within 2^27 laps, or within the largest frame. repeating.stet argues that one always does, but that isn't proved. The tests count the laps of generated resets and 16-bit carries, and test/carries.stet makes 32-bit carries with millions of laps in a cycle.
