@@ -18,7 +18,7 @@ There are none.
 ## Other rules
 - The caller names a threshold's comparison: `>=`, `>`, `<=` or `<`. A start that already passes it crosses at frame 0, even if the timer then moves away.
 - Drift is measured from `start + frames × increment`, with no rounding, from the numbers as the caller gave them. So it includes what's lost by storing them at the timer's width.
-- The widths are IEEE 754's 16, 32 and 64 bits, rounding to nearest with ties to even. A game that keeps x87's extra bits or flushes subnormals to zero can get other values.
+- The widths are IEEE 754's 16, 32 and 64 bits, rounding to nearest with ties to even. A game that keeps x87's extra bits or flushes subnormals to zero can get other values. README.md has to warn of both, for plain and repeating timers, with how far off an answer can be and the size of each width's subnormals.
 - An increment has the timer's width. README.md has to warn that C's `timer += 0.02`, with no `f`, adds a wider one and can give another answer.
 - A start or an increment that isn't finite at the timer's width is refused, and so is a NaN threshold. A timer may overflow, and a threshold may be infinite.
 - "Changes" is about bits, so a timer that starts at -0.0 and adds 0.0 freezes at frame 1, on 0.0.

@@ -1,5 +1,5 @@
 # floattimer
-What will `timer += 1.0f / 60` hold after a month? This Stet package gives the frame-by-frame loop's answer, bit for bit, in a fraction of a microsecond. It also finds when the timer crosses a threshold, when it freezes, how far it has drifted, and when that's first more than you can tolerate. A [repeating timer](#repeating-timers), which fires and starts again, can be fast-forwarded too.
+What will `timer += 1.0f / 60` hold after a month? This Stet package gives the frame-by-frame loop's answer, bit for bit, in a fraction of a microsecond. It also finds when the timer crosses a threshold, when it freezes, how far it has drifted, and when that's first more than you can tolerate. A [repeating timer](#repeating-timers), which fires and starts again, can be fast-forwarded too. Before you rely on an answer, check that yours isn't one of the [games that get other values](#games-that-get-other-values).
 
 Add it to your project with `stet add PATH/TO/THIS/FOLDER games/floattimer`.
 
@@ -46,7 +46,24 @@ Values of every width are passed as F64s, which hold them exactly. A threshold i
 
 A drift can turn back, so it may be within the tolerance again after its crossing. The clock above is more than a second ahead on frame 82,623, back within a second on frame 157,737, and more than a second behind on frame 188,457.
 
+## Games that get other values
 The loop that's matched adds two floats of the same width, and rounds to nearest with ties to even, as IEEE 754 does by default. In C, that's `timer += 1.0f / 60` for a float. Without the `f`, C adds a double, which this package doesn't follow. A float that adds `0.02` reaches `0.1f` on frame 5, while one that adds `0.02f` takes 6, and 6 is the answer here.
+
+Two more kinds of game aren't followed, and that goes for repeating timers too. The package can't tell from your numbers which kind you have, so it answers for the loop above, with no warning.
+
+**A game that keeps extra bits.** The x87 is the floating-point unit that many older 32-bit PC games were built for. Its registers are wider than a float or a double, so a timer that stays in one isn't rounded to its width. After an hour (216,000 frames) of adding `1.0f / 60` from 0, such a game can hold 3600.000187754631, where the package says 3597.206787109375. So it doesn't have that drift of nearly three seconds. If its timer resets on reaching 1, it fires 3,600 times in that hour, where the package says 3,540.
+
+A 32-bit timer does match on the x87 if the game stores it after each addition, and goes on from what it stored. A 64-bit one can still differ in its last bits, since each sum is then rounded twice.
+
+**A game that flushes subnormals to zero.** Subnormals are the floats nearest to zero. Some games have the processor turn them into 0 for speed, as building with `-ffast-math` can. The package says that a 32-bit timer from 0 that adds 1e-40 is at least 1e-38 on frame 101, but in such a game it stays at 0 for ever.
+
+Flushing only matters to a timer where a number that its loop adds or produces is subnormal at the timer's width. That means the start, the increment, a carry's period or any sum, such as one that passes close to zero. So it doesn't affect the 32-bit timer from 0 that adds 1/60. A game that flushes the numbers that it compares will also read a subnormal threshold as 0.
+
+| Width | A subnormal isn't 0, and is smaller in size than |
+|-|-|
+| `:f16` | 2^-14 (about 6.1e-5) |
+| `:f32` | 2^-126 (about 1.2e-38) |
+| `:f64` | 2^-1022 (about 2.2e-308) |
 
 ## How it works
 Between neighboring powers of two, floats are evenly spaced, so a timer's values there lie on a straight line. One integer division says how many steps fit, and where the next line starts. `Timer.new` leaps like that to the freeze (charting.stet), and keeps one number for each line. A question finds its line from an exponent, with no search (course.stet). The few frames around zero, and the first on each line, are reached by real additions.
@@ -132,7 +149,7 @@ The start, the increment and the period are first rounded to the width. Frame 0 
 | positive | `timer >= period` | `timer > period` | `timer = 0.0` | `timer -= period` |
 | negative | `timer <= 0.0` | `timer < 0.0` | `timer = period` | `timer += period` |
 
-A carry is rounded to the width, like any sum. A start far from firing just makes a longer first lap. An overflow fires, and a carry leaves it infinite.
+A carry is rounded to the width, like any sum. A start far from firing just makes a longer first lap. An overflow fires, and a carry leaves it infinite. As with a plain timer, [some games get other values](#games-that-get-other-values).
 
 | Call | What it gives |
 |-|-|
