@@ -1,0 +1,19 @@
+#!/bin/sh
+# Runs the package natively, as Wasm and as a script for Node. All three have to give the same
+# answers, and a carry has to meet its promised times.
+set -eu
+
+run() { stet run --release "$@"; }
+
+native=$(run test/builds/answers.stet)
+for build in --wasm --js; do
+  other=$(run "$build" test/builds/answers.stet)
+  if [ "$other" != "$native" ]; then
+    echo "with $build, the answers' checksum is $other and not $native"
+    exit 1
+  fi
+done
+
+run test/builds/times.stet
+run --wasm test/builds/times.stet
+run --js test/builds/times.stet
