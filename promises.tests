@@ -5,6 +5,9 @@ import ./floattimer { RepeatingTimer, Restart, Timer, Width }
 import ./plain { Loop, RepeatingLoop, awkward_loops, awkward_repeating_loop }
 
 const readme: Str = embed "README.md"
+const notes: Str = embed "NOTES.md"
+const plain_calls: Str = embed "floattimer.stet"
+const repeating_calls: Str = embed "repeating.stet"
 
 const sixtieth = 1.0 / 60.0
 const hour = 216_000
@@ -119,4 +122,27 @@ test "flushing doesn't affect a 32-bit timer that adds a sixtieth" {
   var flushing = FlushingGame.new(:f32), value = 0.0
   for _ in 0..hour { value = flushing.add(value, F64(F32(sixtieth))) }
   expect value == 3597.206787109375 and not flushing.is_warned
+}
+
+// Returns the first line of each passage that gives a time, but not the build that it's for.
+fn times_without_builds(text: Str, separator: Str) -> List<Text> {
+  times = ["up to a second", "millisecond", "microsecond", " ms", " µs", " ns"]
+  var found = List<Text>()
+  for wrapped in text.split_text(separator) {
+    passage = wrapped.replace("\n// ", " ")
+    if times.any(time => passage.contains(time))
+        and not ["native", "Wasm", "Node"].any(build => passage.contains(build)) {
+      found.push(wrapped.cut('\n').0)
+    }
+  }
+
+  found
+}
+
+test "whatever gives a user a time says which builds it's for" {
+  found = times_without_builds(readme, "\n#")
+    + times_without_builds(notes, "\n")
+    + times_without_builds(plain_calls, "\n\n")
+    + times_without_builds(repeating_calls, "\n\n")
+  expect found == []
 }
