@@ -1,5 +1,5 @@
 # floattimer
-What will `timer += 1.0f / 60` hold after a month? This Stet package gives the frame-by-frame loop's answer, bit for bit, in a fraction of a microsecond. It also finds when the timer crosses a threshold, when it freezes, how far it has drifted, and when that's first more than you can tolerate. A [repeating timer](#repeating-timers), which fires and starts again, can be fast-forwarded too. Before you rely on an answer, check that yours isn't one of the [games that get other values](#games-that-get-other-values).
+What will `timer += 1.0f / 60` hold after a month? This Stet package gives the frame-by-frame loop's answer, bit for bit, and a native build takes a fraction of a microsecond to do it. It also finds when the timer crosses a threshold, when it freezes, how far it has drifted, and when that's first more than you can tolerate. A [repeating timer](#repeating-timers), which fires and starts again, can be fast-forwarded too. Before you rely on an answer, check that yours isn't one of the [games that get other values](#games-that-get-other-values).
 
 Add it to your project with `stet add PATH/TO/THIS/FOLDER games/floattimer`.
 
@@ -70,7 +70,7 @@ Between neighboring powers of two, floats are evenly spaced, so a timer's values
 
 Along a line, and after the freeze, the drift only goes one way. So `drift_crossing` looks at both ends of each line and at the frames between lines, in order, and searches by halves where it first finds a drift that's beyond the tolerance.
 
-These are the best times from bench/main.stet, on one core of a Xeon server:
+The times in this README are from a native build on one core of a Xeon server, unless they say otherwise. These are the best from bench/main.stet:
 
 | Width | `Timer.new` | `value_after` | `crossing` | `drift_after` |
 |-|-:|-:|-:|-:|
@@ -170,7 +170,25 @@ After rounding, `RepeatingTimer.new` fails with the first `RepeatingError` that 
 ### How it works
 Each lap is a plain timer (laps.stet), and depends only on the value that it starts from. So `RepeatingTimer.new` follows laps until one freezes or a firing leaves a value that it has seen before, and marks every 512th (repeating.stet). A question skips whole cycles by a division, and goes on from the nearest mark.
 
-Making a timer that resets takes under a microsecond, and so does a typical question about it. The slowest 32-bit carries that bench/carries.stet finds take 0.3 s and 2 MB to make, and 0.2 ms for a question. So make a carry once, and keep it.
+### How long it takes
+Natively, making a timer that resets takes under a microsecond, and so does a typical question about it. The slowest 32-bit carries that bench/carries.stet finds take 0.3 s and 2 MB to make, and 0.2 ms for a question. So make a carry once, and keep it.
+
+**In native and Wasm builds, a carry takes up to a second to make, whatever its numbers, and each question then takes under a millisecond.** Those two limits aren't for a script for Node (`--js`), which gives the same answers more slowly. There, expect the slowest carries to take 2 to 3 s to make, and up to about 5 ms for a question. A timer that resets takes tens of microseconds there, to make or to ask.
+
+These are the slowest 32-bit carries that we know, to make and to ask, and the spawner above. All start from 0, and aren't strict. The question is the slowest `drift_after` on 400 late frames, after a program's first. Each time is the median of seven runs of a release on an AMD EPYC server, with Node 22 running both the Wasm and the script.
+
+| Increment | Period | To make: native | Wasm | Node | To ask: native | Wasm | Node |
+|-:|-:|-:|-:|-:|-:|-:|-:|
+| -500,009 | 16,777,213 | 0.2 s | 0.4 s | 2.0 s | 0.11 ms | 0.21 ms | 4.0 ms |
+| -16,777,213 | 16,777,215 | 0.2 s | 0.4 s | 0.6 s | 0.01 ms | 0.04 ms | 0.7 ms |
+| -1,021 | 16,777,213 | 0.5 ms | 2 ms | 37 ms | 0.14 ms | 0.34 ms | 3.8 ms |
+| 1/60 | 1 | 0.04 s | 0.07 s | 0.4 s | 0.10 ms | 0.19 ms | 1.4 ms |
+
+All of these times and limits leave out two things:
+- **Compiling on first use.** Node compiles each function when it's first called, even in Wasm. With that, a program's first `drift_after` usually takes 0.4 to 1.2 ms as Wasm, and 2 to 4 ms as a script.
+- **Builds that aren't optimized.** A development build, which `stet run` makes, takes two or three times as long. One for a debugger took 1.7 s for the first carry above.
+
+To search for slow carries on your own machine, run `stet run --release bench/carries.stet`, and add `--wasm` or `--js` for those builds.
 
 ### What's proved
 These hold for every timer that `RepeatingTimer.new` returns, on the same assumption about floats as above. repeating_games.stet defines the loop.
@@ -188,6 +206,7 @@ These assume nothing about rounding:
 - **That following the laps doesn't give up.** It would be a panic if a timer neither froze nor repeated within 2^27 laps, or within the largest frame. repeating.stet argues that one always does, but that isn't proved. The tests count the laps of generated resets and 16-bit carries, and test/carries.stet makes 32-bit carries with millions of laps in a cycle.
 - **Which reason a refusal gives.**
 - **The assumption, and rounding your three numbers to the width,** as for a plain timer.
-- **Speed and memory,** which are measured by hand.
+- **Speed and memory.** test/builds.sh holds the four carries above to both limits, natively and as Wasm, and allows each call five tries. The rest is measured by hand.
+- **That every build gives the same answers.** test/builds.sh compares generated plain and repeating timers natively, as Wasm and under Node.
 
 The answers are tested too, with nothing assumed. Generated timers are compared with a plain loop within their first 10,000 frames, and by single steps at the ends of cycles and up to the largest frame. test/carries.stet runs real 32-bit loops for a month, and compares about one frame in 100,000. Drift is compared with known answers, and with a plain timer's until the first firing.

@@ -95,8 +95,11 @@ internal spec fn RepeatingTimer.game(self) -> RepeatingGame {
 
 internal spec fn RepeatingTimer.inputs(self) -> Given { @given }
 
-// Follows a timer until it freezes or repeats. That takes microseconds if it resets, and up to a
-// second if it carries. The three numbers are first rounded to the width.
+// Follows a timer until it freezes or repeats. The three numbers are first rounded to the width.
+//
+// A timer that resets takes microseconds to make. In optimized native and Wasm builds, a carry
+// takes up to a second, and each question then takes under a millisecond, apart from any compiling
+// on first use. A script for Node has neither limit, and README.md gives its times.
 //
 // With a positive increment, it fires on reaching the period, and with a negative one, on reaching
 // zero. If `is_strict`, it has to go past.

@@ -1,6 +1,6 @@
 #!/bin/sh
 # Runs the package natively, as Wasm and as a script for Node. All three have to give the same
-# answers, and a carry has to meet its promised times.
+# answers, and a carry has to meet its promised times in the first two.
 set -eu
 
 run() { stet run --release "$@"; }
@@ -16,4 +16,3 @@ done
 
 run test/builds/times.stet
 run --wasm test/builds/times.stet
-run --js test/builds/times.stet
