@@ -5,14 +5,14 @@ set -eu
 
 run() { stet run --release "$@"; }
 
-native=$(run test/builds/answers.stet)
+native=$(run builds/answers.stet)
 for build in --wasm --js; do
-  other=$(run "$build" test/builds/answers.stet)
+  other=$(run "$build" builds/answers.stet)
   if [ "$other" != "$native" ]; then
     echo "with $build, the answers' checksum is $other and not $native"
     exit 1
   fi
 done
 
-run test/builds/times.stet
-run --wasm test/builds/times.stet
+run builds/times.stet
+run --wasm builds/times.stet
