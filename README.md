@@ -36,9 +36,9 @@ demo/main.stet prints a report on that clock at each width. To run it: `stet bui
 |-|-|
 | `Timer.new(start, increment, width)` | A timer of width `:f16`, `:f32` or `:f64`. Either number may be negative. Both are rounded to the width, and it fails if one isn't then finite. |
 | `timer.value_after(frames)` | The value after that many additions, from 0 to the largest Int. A negative number of frames is a panic, here and in `drift_after`. |
-| `timer.crossing(threshold)` | `:at(frame)` for the first frame that's `:at_least(x)`, `:above(x)`, `:at_most(x)` or `:below(x)`, where the start is frame 0. If there's none, `:freezes_short` or `:moves_away`. It fails if x is a NaN. |
+| `timer.crossing(threshold)` | `:at(frame)` for the first frame that's `:at_least(x)`, `:above(x)`, `:at_most(x)` or `:below(x)`, where the start is frame 0, even if the timer then moves away. If there's none, `:freezes_short` or `:moves_away`. It fails if x is a NaN, but x may be infinite. |
 | `timer.freeze` | The timer's final `value`, and the first `frame` that has it. Every timer freezes, and one that overflows does so at an infinity. |
-| `timer.drift_after(frames)` | The value minus the exact `start + frames × increment`, for the F64s that you gave, rounded once. It's infinite if the timer has overflowed, or if the drift is too large for an F64. |
+| `timer.drift_after(frames)` | The value minus the exact `start + frames × increment`, for the F64s that you gave, rounded once, so it includes what's lost by storing them at the width. It's infinite if the timer has overflowed, or if the drift is too large for an F64. |
 | `timer.drift_crossing(tolerance)` | `:at(frame)` for the first frame whose `drift_after` is greater in size than the tolerance, ahead or behind. Equal is still within, an infinite drift never is, and frame 0 counts. If there's none up to and including the largest Int, `:stays_within`. It fails with a `ToleranceError` if the tolerance is negative, infinite or a NaN. Either zero is allowed. |
 | `width.round(x)` | The float of that width that's nearest to x. |
 
@@ -171,7 +171,7 @@ After rounding, `RepeatingTimer.new` fails with the first `RepeatingError` that 
 Each lap is a plain timer (laps.stet), and depends only on the value that it starts from. So `RepeatingTimer.new` follows laps until one freezes or a firing leaves a value that it has seen before, and marks every 512th (repeating.stet). A question skips whole cycles by a division, and goes on from the nearest mark.
 
 ### How long it takes
-Natively, making a timer that resets takes under a microsecond, and so does a typical question about it. The slowest 32-bit carries that bench/carries.stet finds take 0.3 s and 2 MB to make, and 0.2 ms for a question. So make a carry once, and keep it.
+Natively, making a timer that resets takes under a microsecond, and so does a typical question about it. The slowest 32-bit carries that bench/carries.stet finds take 0.3 s and 2 MB to make, and 0.2 ms for a question. A carry may take a few megabytes. So make it once, and keep it.
 
 **In native and Wasm builds, a carry takes up to a second to make, whatever its numbers, and each question then takes under a millisecond.** Those two limits aren't for a script for Node (`--js`), which gives the same answers more slowly. There, expect the slowest carries to take 2 to 3 s to make, and up to about 5 ms for a question. A timer that resets takes tens of microseconds there, to make or to ask.
 
