@@ -105,7 +105,7 @@ The claims are on the calls in floattimer.stet, and laws.stet has those that spa
 ## What's only tested of a plain timer
 - **The assumption.** If any part of it were false, the proofs that rest on it would still pass, and say nothing. standard.tests checks each part of it against exact integers, on generated floats that lean toward ties, zero, subnormals and overflow. It covers:
   - F64 arithmetic, and converting an Int.
-  - The package's own `width.round` and `widths.add`, which do 16- and 32-bit arithmetic in F64s. The tests' plain loop adds real F32s instead.
+  - The package's own `width.round` and `widths.add`, which do 16- and 32-bit arithmetic in F64s. The tests' loop adds real F32s instead.
   - For a drift that doesn't fit in F64s, the libraries' rounding of an i128 or a big integer.
 - **Rounding your numbers to the width.** The assumption leaves out any number with bits finer than the width's smallest float, such as 1/60 at 16 bits. widths.tests tries numbers between every two 16-bit floats, and between 32-bit floats of every size.
 - **The four comparisons.** The claims take their meaning from `Threshold.is_met_by`. The tests have their own reading.
@@ -113,10 +113,10 @@ The claims are on the calls in floattimer.stet, and laws.stet has those that spa
 - **Speed.** The proved limits are loose. The tests check that a question is at most 16 frames from a line, that `drift_crossing` takes few frames singly between lines, that nine in ten of a game's frames need no second try, and that a game's drift needs only F64s. The times above are measured by hand.
 
 The answers are tested too, with nothing assumed:
-- Generated timers of each width are compared with a plain loop for their first 300 frames. Beyond that, single additions are checked in every stretch up to the freeze, and on any frame in laws.tests.
-- Every answer is compared with a plain version's (leaping.tests and stretches.stet), at both ends of every stretch and inside it, for generated timers and for games' clocks. For a drift's crossing, the tolerances are the drifts there on four of each timer's stretches.
+- Generated timers of each width are compared with a frame-by-frame loop for their first 300 frames. Beyond that, single additions are checked in every stretch up to the freeze, and on any frame in laws.tests.
+- Every answer is compared with a slow reference timer's (checking/reference.tests), at both ends of every stretch and inside it, for generated timers and for games' clocks. For a drift's crossing, the tolerances are the drifts there on four of each timer's stretches.
 - test/billions.stet compares every frame of a month at 32 and 64 bits, and every thousandth of a five-billion-frame countdown through zero.
-- For all four billion pairs of a 16-bit start and increment, slow/every_f16_timer.stet checks the freeze, and a value and a crossing on one frame. slow/every_f16.stet checks the plain version's leap. Build them like the demo. Each takes over a minute.
+- For all four billion pairs of a 16-bit start and increment, slow/every_f16_timer.stet checks the freeze, and a value and a crossing on one frame. slow/every_f16.stet checks the reference timer's leap. Build them like the demo. Each takes over a minute.
 - Drift is compared with exact fractions, big integers and a fused multiply-add.
 - A drift's crossing is compared with a frame-by-frame search of `drift_after`: for generated timers' first 300 frames, for some 16-bit timers' whole lives, and for a sample of tolerances over a month at 32 and 64 bits.
 
@@ -209,4 +209,4 @@ These assume nothing about rounding:
 - **Speed and memory.** test/builds.sh holds the four carries above to both limits, natively and as Wasm, and allows each call five tries. The rest is measured by hand.
 - **That every build gives the same answers.** test/builds.sh compares generated plain and repeating timers natively, as Wasm and under Node.
 
-The answers are tested too, with nothing assumed. Generated timers are compared with a plain loop within their first 10,000 frames, and by single steps at the ends of cycles and up to the largest frame. test/carries.stet runs real 32-bit loops for a month, and compares about one frame in 100,000. Drift is compared with known answers, and with a plain timer's until the first firing.
+The answers are tested too, with nothing assumed. Generated timers are compared with a frame-by-frame loop within their first 10,000 frames, and by single steps at the ends of cycles and up to the largest frame. test/carries.stet runs real 32-bit loops for a month, and compares about one frame in 100,000. Drift is compared with known answers, and with a plain timer's until the first firing.

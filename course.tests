@@ -1,5 +1,5 @@
-import ./leaping { PlainTimer }
-import ./plain { Loop, awkward_loops }
+import ./checking/reference { ReferenceTimer }
+import ./checking/loops { Loop, awkward_loops }
 
 // Only frames near zero, or at the edge of a level, are left to real additions.
 const most_additions = 16
@@ -18,7 +18,7 @@ test "every frame is soon after the start, or after a frame that's on a line" (s
   halves = each(0, 1, 2)
   for game in awkward_loops(seed) {
     charted = course_of(game)
-    for leg in PlainTimer.new(game.start, game.increment, game.width).legs {
+    for leg in ReferenceTimer.new(game.start, game.increment, game.width).legs {
       frame = leg.frame + leg.stretch.steps * halves / 2
       expect frame <= most_additions
         or most_additions.any_below(back => charted.value_on_any_line(frame - back) is not none)
@@ -29,8 +29,8 @@ test "every frame is soon after the start, or after a frame that's on a line" (s
 test "a passing that's left to real additions takes few of them" (seed: u64, is_inclusive: Bool) {
   for game in awkward_loops(seed) {
     charted = course_of(game)
-    plain = PlainTimer.new(game.start, game.increment, game.width)
-    for leg in plain.legs {
+    reference = ReferenceTimer.new(game.start, game.increment, game.width)
+    for leg in reference.legs {
       passed_on = leg.frame + Int(not is_inclusive)
       if passed_on > 0 and charted.passing(leg.stretch.first, is_inclusive) is :soon_after(frame) {
         expect frame < passed_on <= frame + most_additions
@@ -53,13 +53,14 @@ test "nine in ten of a game's frames are on the likeliest line" {
 test "a line's steps are equal, and few frames are left between lines" (seed: u64) {
   for game in awkward_loops(seed) {
     charted = course_of(game)
-    plain = PlainTimer.new(game.start, game.increment, game.width)
+    reference = ReferenceTimer.new(game.start, game.increment, game.width)
     var frame = 1, runs = 0
-    while frame < plain.freeze.frame {
+    while frame < reference.freeze.frame {
       steps = charted.steps_along_line(frame)
       if steps > 0 {
-        first = plain.value_after(frame)
-        expect plain.value_after(frame + steps) == first + F64(steps) * (game.next(first) - first)
+        first = reference.value_after(frame)
+        expect reference.value_after(frame + steps)
+          == first + F64(steps) * (game.next(first) - first)
       }
 
       frame += steps + 1

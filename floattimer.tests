@@ -1,6 +1,6 @@
 import random
-import ./leaping { PlainTimer }
-import ./plain { Loop, awkward_loops }
+import ./checking/reference { ReferenceTimer }
+import ./checking/loops { Loop, awkward_loops }
 
 const sixtieth = 1.0 / 60.0
 const month = 30 * 24 * 60 * 60 * 60
@@ -26,7 +26,7 @@ test "a frame in the far future is one addition after the frame before it" (seed
   var rng = random.new(seed)
   for game in awkward_loops(seed) {
     timer = timer_for(game)
-    for leg in PlainTimer.new(game.start, game.increment, game.width).legs {
+    for leg in ReferenceTimer.new(game.start, game.increment, game.width).legs {
       steps = leg.stretch.steps
       for offset in [0, rng.below(steps + 1), max(steps - 1, 0), steps] {
         value = timer.value_after(leg.frame + offset)
@@ -198,7 +198,7 @@ test "a NaN threshold is refused" {
   expect Timer.new(0.0, 1.0, :f32).crossing(:below(F64.nan())) fails :threshold_is_nan
 }
 
-// These were worked out with Python's exact fractions, from the values of a plain loop.
+// These were worked out with Python's exact fractions, from the values of a frame-by-frame loop.
 test "the drift is the true error, rounded once" {
   expect Timer.new(0.0, sixtieth, :f32).drift_after(216_000) == -2.7932128906249503
   expect Timer.new(0.0, sixtieth, :f32).drift_after(month) == -2067712.0
@@ -292,7 +292,7 @@ test "a tolerance isn't rounded to the timer's width" {
   expect Timer.new(0.0, 1.0, :f16).drift_crossing(9.9999) == :at(2058)
 }
 
-// A plain loop in Python gave these frames. The clock gets a second ahead, comes back, and is a
+// A loop in Python gave these frames. The clock gets a second ahead, comes back, and is a
 // second behind before the hour is up.
 test "a drift that comes back within the tolerance crosses it the first time" {
   timer = Timer.new(0.0, sixtieth, :f32)
@@ -354,85 +354,85 @@ test "a refusal's message names the input" {
   expect "{each(ToleranceError.all)}".starts_with("the tolerance ")
 }
 
-// Compares every answer on the frames around each end of each of the plain version's stretches,
+// Compares every answer on the frames around each end of each of the reference timer's stretches,
 // which is where a leap can go wrong, and on one frame inside it.
-fn expect_plain_answers(start: F64, increment: F64, width: Width, edit rng: random.Rng) {
+fn expect_reference_answers(start: F64, increment: F64, width: Width, edit rng: random.Rng) {
   timer = Timer.new(start, increment, width)
-  plain = PlainTimer.new(start, increment, width)
-  expect timer.freeze.frame == plain.freeze.frame
-  expect timer.freeze.value.bits() == plain.freeze.value.bits()
+  reference = ReferenceTimer.new(start, increment, width)
+  expect timer.freeze.frame == reference.freeze.frame
+  expect timer.freeze.value.bits() == reference.freeze.value.bits()
 
-  var frames: List<Frames> = [0, plain.freeze.frame, Int(rng.next() >> (1 + rng.below(63)))]
-  for leg in plain.legs {
+  var frames: List<Frames> = [0, reference.freeze.frame, Int(rng.next() >> (1 + rng.below(63)))]
+  for leg in reference.legs {
     steps = leg.stretch.steps
     frames.extend([0, 1, rng.below(steps + 1), steps].map(offset => leg.frame + offset))
   }
 
   for frame in frames {
-    value = plain.value_after(frame)
+    value = reference.value_after(frame)
     expect timer.value_after(frame).bits() == value.bits()
-    expect timer.drift_after(frame).bits() == plain.drift_after(frame).bits()
+    expect timer.drift_after(frame).bits() == reference.drift_after(frame).bits()
     for threshold in thresholds_near(value) {
-      expect timer.crossing(threshold) == plain.crossing(threshold)
+      expect timer.crossing(threshold) == reference.crossing(threshold)
     }
   }
 }
 
-test "an awkward timer gives the plain version's answers" (seed: u64, chosen: u8) {
+test "an awkward timer gives the reference timer's answers" (seed: u64, chosen: u8) {
   var rng = random.new(seed)
   games = awkward_loops(seed)
   game = games[chosen % games.size]
-  expect_plain_answers(game.start, game.increment, game.width, edit rng)
+  expect_reference_answers(game.start, game.increment, game.width, edit rng)
 }
 
-test "a game's clock gives the plain version's answers" (seed: u64, width: Width) {
+test "a game's clock gives the reference timer's answers" (seed: u64, width: Width) {
   var rng = random.new(seed)
   start = [0.0, 1.0, 60.0, 7200.0][rng.below(4)] * rng.float()
   increment = [1.0, -1.0][rng.below(2)] / F64(1 + rng.below(360))
-  expect_plain_answers(start, increment, width, edit rng)
+  expect_reference_answers(start, increment, width, edit rng)
 }
 
 // Such a start leaves zero by real additions, and may have finer bits than the increment.
-test "a start near zero gives the plain version's answers" (seed: u64, chosen: u8) {
+test "a start near zero gives the reference timer's answers" (seed: u64, chosen: u8) {
   var rng = random.new(seed)
   games = awkward_loops(seed)
   Loop { increment, width, .. } = games[chosen % games.size]
   multiple = if rng.chance(0.5) { F64(rng.below(13) - 8) } else { 12.0 * rng.float() - 8.0 }
   if not width.round(multiple * increment).is_finite() { return }
-  expect_plain_answers(multiple * increment, increment, width, edit rng)
+  expect_reference_answers(multiple * increment, increment, width, edit rng)
 }
 
 // A drift turns back at the end of a stretch, so a tolerance near that drift is the easiest to
 // miss.
-fn expect_plain_drift_crossings(game: Loop, edit rng: random.Rng) {
+fn expect_reference_drift_crossings(game: Loop, edit rng: random.Rng) {
   timer = timer_for(game)
-  plain = PlainTimer.new(game.start, game.increment, game.width)
-  var frames: List<Frames> = [plain.freeze.frame, Int(rng.next() >> 1), Int.max_value()]
+  reference = ReferenceTimer.new(game.start, game.increment, game.width)
+  var frames: List<Frames> = [reference.freeze.frame, Int(rng.next() >> 1), Int.max_value()]
   for _ in 0..4 {
-    leg = rng.choice(plain.legs) else break
+    leg = rng.choice(reference.legs) else break
     steps = leg.stretch.steps
     frames.extend([0, rng.below(steps + 1), steps].map(offset => leg.frame + offset))
   }
 
   for frame in frames {
-    for tolerance in tolerances_near(plain.drift_after(frame)) {
-      expect timer.drift_crossing(tolerance) == plain.drift_crossing(tolerance)
+    for tolerance in tolerances_near(reference.drift_after(frame)) {
+      expect timer.drift_crossing(tolerance) == reference.drift_crossing(tolerance)
     }
   }
 }
 
-test "an awkward timer's drift crosses where the plain version's does" (seed: u64, chosen: u8) {
+test "an awkward timer's drift crosses where the reference timer's does" (seed: u64, chosen: u8) {
   var rng = random.new(seed)
   games = awkward_loops(seed)
   game = unstored(games[chosen % games.size], edit rng)
-  expect_plain_drift_crossings(game, edit rng)
+  expect_reference_drift_crossings(game, edit rng)
 }
 
-test "a game clock's drift crosses where the plain version's does" (seed: u64, width: Width) {
+test "a game clock's drift crosses where the reference timer's does" (seed: u64, width: Width) {
   var rng = random.new(seed)
   start = [0.0, 1.0, 60.0, 7200.0][rng.below(4)] * rng.float()
   increment = [1.0, -1.0][rng.below(2)] / F64(1 + rng.below(360))
-  expect_plain_drift_crossings(Loop { start, increment, width }, edit rng)
+  expect_reference_drift_crossings(Loop { start, increment, width }, edit rng)
 }
 
 // These are the owner's own cases.

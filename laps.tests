@@ -1,5 +1,5 @@
 import random
-import ./plain { awkward_repeating_loop }
+import ./checking/loops { awkward_repeating_loop }
 
 test "a lap matches the loop until it fires or freezes" (seed: u64, width: Width, carries: Bool) {
   var rng = random.new(seed)

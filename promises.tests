@@ -2,7 +2,7 @@
 
 import random
 import ./floattimer { RepeatingTimer, Restart, Timer, Width }
-import ./plain { Loop, RepeatingLoop, awkward_loops, awkward_repeating_loop }
+import ./checking/loops { Loop, RepeatingLoop, awkward_loops, awkward_repeating_loop }
 
 const readme: Str = embed "README.md"
 const notes: Str = embed "NOTES.md"

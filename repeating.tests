@@ -1,5 +1,5 @@
 import random { Rng }
-import ./plain { RepeatingLoop, State, awkward_repeating_loop }
+import ./checking/loops { RepeatingLoop, State, awkward_repeating_loop }
 
 const sixtieth = 1.0 / 60.0
 const month = 155_520_000

@@ -3,7 +3,7 @@
 
 import big { Integer }
 import random
-import ./plain { Loop, awkward_loops }
+import ./checking/loops { Loop, awkward_loops }
 
 fn try_on(width: Width, a: F64, b: F64, c: F64, count: Int, low: Size, high: Size) -> Bool {
   tested claim stores_right(width, c)

@@ -1,5 +1,5 @@
-// Finds how far a timer can go in one leap. This is the plain way, which the tests compare
-// course.stet with. The package itself doesn't call it.
+// Finds how far a timer can go in one leap. This is the simple way, which the reference timer
+// is built on. The package itself doesn't call it.
 //
 // A binade is the floats of one sign from a power of two up to the next. They're evenly spaced, so
 // adding the increment to any of them leaves the same remainder to be rounded, and moves it the
@@ -10,7 +10,7 @@
 // Evenly spaced floats of any width have evenly spaced F64 bit patterns, so a leap is one integer
 // multiplication on those.
 
-import ./widths { Width }
+import ../widths { Width }
 
 const fraction_bits = 52
 const binade_size = 1 << fraction_bits

@@ -2,7 +2,7 @@
 // calls the package's code.
 
 import random { Rng }
-import ./widths { Width }
+import ../widths { Width }
 
 // The start and the increment are floats of the width.
 pub data Loop { start: F64, increment: F64, width: Width }
@@ -116,7 +116,7 @@ pub fn RepeatingLoop.states(self, frames: Int) -> List<State> {
 
 fn sum_at(width: Width, a: F64, b: F64) -> F64 { Loop { start: a, increment: b, width }.next(a) }
 
-// Returns a loop that the package has to accept. These lean the same way as the plain ones, and
+// Returns a loop that the package has to accept. These lean the same way as `awkward_loops`, and
 // toward laps of one frame, laps that freeze, and starts on the edge of firing.
 pub fn awkward_repeating_loop(edit rng: Rng, width: Width, carries: Bool) -> RepeatingLoop {
   Layout { fraction_bits, max_exponent } = layout(width)

@@ -1,19 +1,21 @@
-// The plain version of a timer, which the package's fast one is compared with. It leaps from one
-// stretch to the next with real additions, keeps them all, and answers by binary search.
+// A slow, simple timer, which the package's fast one is compared with on frames that no loop could
+// reach. It goes from one stretch to the next by real additions, keeps them all, and answers by
+// binary search.
 
-import ./exact
-import ./floattimer { Crossing, DriftCrossing, Frames, Freeze, Threshold, Width }
+import ../exact
+import ../floattimer { Crossing, DriftCrossing, Frames, Freeze, Threshold, Width }
+import ./loops { awkward_loops }
 import ./stretches { Stretch }
-import ./widths
+import ../widths
 
 // A stretch, and the frame on which the timer holds its first value.
 pub data Leg { frame: Frames, stretch: Stretch }
 
 // The legs cover every frame before the freeze, in order.
-pub data PlainTimer { given_start: F64, given_increment: F64, legs: List<Leg>, freeze: Freeze }
+pub data ReferenceTimer { given_start: F64, given_increment: F64, legs: List<Leg>, freeze: Freeze }
 
 // Both numbers have to be finite at the width.
-pub fn PlainTimer.new(start: F64, increment: F64, width: Width) -> PlainTimer {
+pub fn ReferenceTimer.new(start: F64, increment: F64, width: Width) -> ReferenceTimer {
   stored_increment = width.round(increment)
   var legs = List<Leg>(), frame: Frames = 0, value = width.round(start)
   loop {
@@ -26,7 +28,7 @@ pub fn PlainTimer.new(start: F64, increment: F64, width: Width) -> PlainTimer {
     value = next
   }
 
-  PlainTimer {
+  ReferenceTimer {
     given_start: start,
     given_increment: increment,
     legs,
@@ -34,14 +36,14 @@ pub fn PlainTimer.new(start: F64, increment: F64, width: Width) -> PlainTimer {
   }
 }
 
-pub fn PlainTimer.value_after(self, frames: Frames) -> F64 {
+pub fn ReferenceTimer.value_after(self, frames: Frames) -> F64 {
   if frames >= @freeze.frame { return @freeze.value }
 
   leg = @legs[@legs.partition_point(candidate => candidate.frame <= frames) - 1]
   leg.stretch.value_after(frames - leg.frame)
 }
 
-pub fn PlainTimer.drift_after(self, frames: Frames) -> F64 {
+pub fn ReferenceTimer.drift_after(self, frames: Frames) -> F64 {
   value = @value_after(frames)
   if not value.is_finite() { return value }
 
@@ -52,7 +54,7 @@ pub fn PlainTimer.drift_after(self, frames: Frames) -> F64 {
   ])
 }
 
-pub fn PlainTimer.crossing(self, threshold: Threshold) -> Crossing {
+pub fn ReferenceTimer.crossing(self, threshold: Threshold) -> Crossing {
   start = @value_after(0)
   if threshold.is_met_by(start) { return :at(0) }
   if not threshold.is_met_by(@freeze.value) {
@@ -82,7 +84,7 @@ fn moves_away(threshold: Threshold, start: F64, end: F64) -> Bool {
 }
 
 // The drift goes one way along each leg, and after the freeze.
-pub fn PlainTimer.drift_crossing(self, tolerance: F64) -> DriftCrossing {
+pub fn ReferenceTimer.drift_crossing(self, tolerance: F64) -> DriftCrossing {
   var spans: List<(Frames, Frames)> = []
   for leg in @legs { spans.push((leg.frame, leg.frame + leg.stretch.steps)) }
   spans.push((@freeze.frame, Int.max_value()))
@@ -104,6 +106,16 @@ pub fn PlainTimer.drift_crossing(self, tolerance: F64) -> DriftCrossing {
   :stays_within
 }
 
-fn PlainTimer.is_within(self, tolerance: F64, frame: Frames) -> Bool {
+fn ReferenceTimer.is_within(self, tolerance: F64, frame: Frames) -> Bool {
   -tolerance <= @drift_after(frame) <= tolerance
+}
+
+test "the reference timer's values and freeze match the loop" (seed: u64) {
+  for game in awkward_loops(seed) {
+    reference = ReferenceTimer.new(game.start, game.increment, game.width)
+    for frame, value in game.values(300) {
+      expect reference.value_after(frame).bits() == value.bits()
+      expect (frame >= reference.freeze.frame) == (game.next(value).bits() == value.bits())
+    }
+  }
 }
