@@ -8,7 +8,12 @@
 // The caller reaches those by real additions, from a frame shortly before.
 
 part charting
-part proofs/charts, proofs/coverage, proofs/passings, proofs/runs, proofs/units, proofs/values
+part proofs/charts
+part proofs/coverage
+part proofs/equal_steps
+part proofs/passings
+part proofs/units
+part proofs/values
 
 import ./games { Game }
 import ./levels as strides { Digits, Level, Levels, Places }

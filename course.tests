@@ -18,8 +18,8 @@ test "every frame is soon after the start, or after a frame that's on a line" (s
   halves = each(0, 1, 2)
   for game in awkward_loops(seed) {
     charted = course_of(game)
-    for leg in ReferenceTimer.new(game.start, game.increment, game.width).legs {
-      frame = leg.frame + leg.stretch.steps * halves / 2
+    for (began, stretch) in ReferenceTimer.new(game.start, game.increment, game.width).stretches {
+      frame = began + stretch.steps * halves / 2
       expect frame <= most_additions
         or most_additions.any_below(back => charted.value_on_any_line(frame - back) is not none)
     }
@@ -30,9 +30,9 @@ test "a passing that's left to real additions takes few of them" (seed: u64, is_
   for game in awkward_loops(seed) {
     charted = course_of(game)
     reference = ReferenceTimer.new(game.start, game.increment, game.width)
-    for leg in reference.legs {
-      passed_on = leg.frame + Int(not is_inclusive)
-      if passed_on > 0 and charted.passing(leg.stretch.first, is_inclusive) is :soon_after(frame) {
+    for (began, stretch) in reference.stretches {
+      passed_on = began + Int(not is_inclusive)
+      if passed_on > 0 and charted.passing(stretch.first, is_inclusive) is :soon_after(frame) {
         expect frame < passed_on <= frame + most_additions
       }
     }
@@ -54,7 +54,7 @@ test "a line's steps are equal, and few frames are left between lines" (seed: u6
   for game in awkward_loops(seed) {
     charted = course_of(game)
     reference = ReferenceTimer.new(game.start, game.increment, game.width)
-    var frame = 1, runs = 0
+    var frame = 1, stretch_count = 0
     while frame < reference.freeze.frame {
       steps = charted.steps_along_line(frame)
       if steps > 0 {
@@ -64,8 +64,8 @@ test "a line's steps are equal, and few frames are left between lines" (seed: u6
       }
 
       frame += steps + 1
-      runs += 1
-      expect runs <= 3 * charted.intercepts.size + most_additions
+      stretch_count += 1
+      expect stretch_count <= 3 * charted.intercepts.size + most_additions
     }
   }
 }

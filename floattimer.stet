@@ -96,7 +96,9 @@ internal spec fn Timer.watch(self, tolerance: F64) -> Watch {
   Watch { game: @game(), start: @given_start, increment: @given_increment, tolerance }
 }
 
-spec fn Timer.runs_from(self, frame: Int) -> Int { @course.runs_from(frame, @freeze.frame) }
+spec fn Timer.stretches_from(self, frame: Int) -> Int {
+  @course.stretches_from(frame, @freeze.frame)
+}
 
 spec fn Timer.is_charted(self) -> Bool {
   @game().is_sound()
@@ -325,7 +327,7 @@ simd fn Timer.crossing_by_adding(self, threshold: Threshold, from: Frames) -> Fr
 // tolerance. That may be frame 0. The tolerance isn't rounded to the timer's width.
 //
 // Unlike the value, the drift can turn back, since some levels round the increment up and others
-// round it down. But it goes one way along a run of equal steps, so a run that's within the
+// round it down. But it goes one way along a stretch of equal steps, so a stretch that's within the
 // tolerance at both ends is within it throughout.
 pub fn Timer.drift_crossing(self, tolerance: F64) -> DriftCrossing fails ToleranceError {
   spec applies = floats_are_standard() and conversions_are_standard()
@@ -349,11 +351,11 @@ pub fn Timer.drift_crossing(self, tolerance: F64) -> DriftCrossing fails Toleran
   if not tolerance.is_finite() { fail :tolerance_not_finite }
   if tolerance < 0.0 { fail :tolerance_is_negative }
 
-  proof if floats_are_standard() { course.runs_are_few(@course, @game(), @freeze.frame) }
+  proof if floats_are_standard() { course.stretches_are_few(@course, @game(), @freeze.frame) }
   var first: Frames = 0
   loop {
     invariant if floats_are_standard() {
-      Timer.drift_after.calls.size + 2 * @runs_from(first) <= 2 * @runs_from(0)
+      Timer.drift_after.calls.size + 2 * @stretches_from(first) <= 2 * @stretches_from(0)
     }
 
     // No crossing has been skipped.
@@ -365,12 +367,12 @@ pub fn Timer.drift_crossing(self, tolerance: F64) -> DriftCrossing fails Toleran
 
     if @is_beyond(tolerance, first) { return :at(first) }
 
-    last = @end_of_run(first)
+    last = @end_of_stretch(first)
     if last > first and @is_beyond(tolerance, last) {
-      return :at(@drift_crossing_in_run(tolerance, first, last))
+      return :at(@drift_crossing_in_stretch(tolerance, first, last))
     }
 
-    proof if applies { tolerances.run_is_within(watch, first, last, last) }
+    proof if applies { tolerances.stretch_is_within(watch, first, last, last) }
     if last == Int.max_value() { return :stays_within }
     first = last + 1
   }
@@ -391,39 +393,39 @@ fn Timer.is_beyond(self, tolerance: F64, frame: Frames) -> Bool {
   drift.abs() > tolerance
 }
 
-// Returns the last frame of a run of equal steps, which is a line, the time after the freeze, or
+// Returns the last frame of a stretch, which is the rest of a line, the time after the freeze, or
 // else a single frame.
-fn Timer.end_of_run(self, first: Frames) -> Frames {
+fn Timer.end_of_stretch(self, first: Frames) -> Frames {
   claim result >= first
-  claim result == Int.max_value() or @runs_from(result + 1) < @runs_from(first)
-  claim if floats_are_standard() { @game().is_run(first, result) }
+  claim result == Int.max_value() or @stretches_from(result + 1) < @stretches_from(first)
+  claim if floats_are_standard() { @game().is_stretch(first, result) }
 
   if first >= @freeze.frame {
     proof if floats_are_standard() {
-      games.frozen_is_run(@game(), @freeze.frame, first, Int.max_value())
+      games.frozen_is_stretch(@game(), @freeze.frame, first, Int.max_value())
     }
 
     return Int.max_value()
   }
 
-  proof games.one_frame_is_run(@game(), 0)
+  proof games.one_frame_is_stretch(@game(), 0)
   if first == 0 { return 0 }
 
   proof if floats_are_standard() {
-    course.lines_give_run(@course, @game(), @freeze.frame, first)
+    course.lines_give_stretch(@course, @game(), @freeze.frame, first)
   }
 
   first + @course.steps_along_line(first)
 }
 
-// Searches by halves, in a run that starts within the tolerance and ends beyond it.
-fn Timer.drift_crossing_in_run(self, tolerance: F64, first: Frames, last: Frames) -> Frames {
+// Searches by halves, in a stretch that starts within the tolerance and ends beyond it.
+fn Timer.drift_crossing_in_stretch(self, tolerance: F64, first: Frames, last: Frames) -> Frames {
   spec applies = floats_are_standard() and conversions_are_standard()
   spec watch = @watch(tolerance)
 
   proved require tolerance.is_finite() and first < last
   proved require if applies {
-    @game().is_run(first, last) and not watch.is_exceeded(first) and watch.is_exceeded(last)
+    @game().is_stretch(first, last) and not watch.is_exceeded(first) and watch.is_exceeded(last)
   }
 
   claim if applies {
@@ -443,6 +445,6 @@ fn Timer.drift_crossing_in_run(self, tolerance: F64, first: Frames, last: Frames
     if @is_beyond(tolerance, middle) { beyond = middle } else { inside = middle }
   }
 
-  proof if applies { tolerances.run_is_within(watch, first, inside, last) }
+  proof if applies { tolerances.stretch_is_within(watch, first, inside, last) }
   beyond
 }

@@ -26,11 +26,11 @@ test "a frame in the far future is one addition after the frame before it" (seed
   var rng = random.new(seed)
   for game in awkward_loops(seed) {
     timer = timer_for(game)
-    for leg in ReferenceTimer.new(game.start, game.increment, game.width).legs {
-      steps = leg.stretch.steps
+    for (began, stretch) in ReferenceTimer.new(game.start, game.increment, game.width).stretches {
+      steps = stretch.steps
       for offset in [0, rng.below(steps + 1), max(steps - 1, 0), steps] {
-        value = timer.value_after(leg.frame + offset)
-        next = timer.value_after(leg.frame + offset + 1)
+        value = timer.value_after(began + offset)
+        next = timer.value_after(began + offset + 1)
         expect next.bits() == game.next(value).bits() and next.bits() != value.bits()
       }
     }
@@ -363,9 +363,9 @@ fn expect_reference_answers(start: F64, increment: F64, width: Width, edit rng: 
   expect timer.freeze.value.bits() == reference.freeze.value.bits()
 
   var frames: List<Frames> = [0, reference.freeze.frame, Int(rng.next() >> (1 + rng.below(63)))]
-  for leg in reference.legs {
-    steps = leg.stretch.steps
-    frames.extend([0, 1, rng.below(steps + 1), steps].map(offset => leg.frame + offset))
+  for (began, stretch) in reference.stretches {
+    steps = stretch.steps
+    frames.extend([0, 1, rng.below(steps + 1), steps].map(offset => began + offset))
   }
 
   for frame in frames {
@@ -409,9 +409,9 @@ fn expect_reference_drift_crossings(game: Loop, edit rng: random.Rng) {
   reference = ReferenceTimer.new(game.start, game.increment, game.width)
   var frames: List<Frames> = [reference.freeze.frame, Int(rng.next() >> 1), Int.max_value()]
   for _ in 0..4 {
-    leg = rng.choice(reference.legs) else break
-    steps = leg.stretch.steps
-    frames.extend([0, rng.below(steps + 1), steps].map(offset => leg.frame + offset))
+    (began, stretch) = rng.choice(reference.stretches) else break
+    steps = stretch.steps
+    frames.extend([0, rng.below(steps + 1), steps].map(offset => began + offset))
   }
 
   for frame in frames {

@@ -1,9 +1,21 @@
-// An increment, as the floats of each size see it.
+// An increment, as the floats of each size see it. The whole package rests on this idea.
 //
-// Level 0 is the binade that the increment itself is in, level 1 is the next one up, and so on. A
-// level's floats are `size` evenly spaced places, and a float's offset is how many of those it's
-// above the level's power of two. Each frame moves a timer by the level's stride, which is the
-// increment rounded to whole places. stretches.stet says why.
+// The floats from one power of two up to the next are evenly spaced, so adding the increment to any
+// of them leaves the same remainder to be rounded, and moves it the same distance. The exception is
+// a tie, which goes to the even neighbor. That moves an odd float an odd number of places, and from
+// then on the timer is even and moves an even number. So after its first step there, a timer takes
+// equal steps up to the next power of two, and one division says how many.
+//
+// The package uses these words for it:
+// - A level is the floats from one power of two up to the next, on either side of zero. Level 0 is
+//   the one that the increment itself is on, level 1 is the next one up, and so on.
+// - A place is the gap between a level's floats, and a level is `size` places long. A float's
+//   offset is how many places it's above the level's power of two.
+// - A level's stride is the increment, rounded to whole places. Each frame moves a timer that far.
+// - A stretch is any frames in a row whose steps are equal, even one frame, or all that follow the
+//   freeze.
+// - A line is the formula for the stretch that crosses a level: an intercept, plus a stride for
+//   each frame. A leap finds where that stretch ends.
 
 part proofs/strides
 

@@ -8,22 +8,24 @@ import ./loops { awkward_loops }
 import ./stretches { Stretch }
 import ../widths
 
-// A stretch, and the frame on which the timer holds its first value.
-pub data Leg { frame: Frames, stretch: Stretch }
-
-// The legs cover every frame before the freeze, in order.
-pub data ReferenceTimer { given_start: F64, given_increment: F64, legs: List<Leg>, freeze: Freeze }
+// Each stretch is paired with its first frame. They cover every frame before the freeze, in order.
+pub data ReferenceTimer {
+  given_start: F64,
+  given_increment: F64,
+  stretches: List<(Frames, Stretch)>,
+  freeze: Freeze,
+}
 
 // Both numbers have to be finite at the width.
 pub fn ReferenceTimer.new(start: F64, increment: F64, width: Width) -> ReferenceTimer {
   stored_increment = width.round(increment)
-  var legs = List<Leg>(), frame: Frames = 0, value = width.round(start)
+  var stretches = List<(Frames, Stretch)>(), frame: Frames = 0, value = width.round(start)
   loop {
     stretch = Stretch.new(value, stored_increment, width)
     next = widths.add(width, stretch.last(), stored_increment)
     if next.bits() == value.bits() { break }
 
-    legs.push(Leg { frame, stretch })
+    stretches.push((frame, stretch))
     frame += stretch.steps + 1
     value = next
   }
@@ -31,7 +33,7 @@ pub fn ReferenceTimer.new(start: F64, increment: F64, width: Width) -> Reference
   ReferenceTimer {
     given_start: start,
     given_increment: increment,
-    legs,
+    stretches,
     freeze: Freeze { frame, value },
   }
 }
@@ -39,8 +41,8 @@ pub fn ReferenceTimer.new(start: F64, increment: F64, width: Width) -> Reference
 pub fn ReferenceTimer.value_after(self, frames: Frames) -> F64 {
   if frames >= @freeze.frame { return @freeze.value }
 
-  leg = @legs[@legs.partition_point(candidate => candidate.frame <= frames) - 1]
-  leg.stretch.value_after(frames - leg.frame)
+  (began, stretch) = @stretches[@stretches.partition_point(((frame, _)) => frame <= frames) - 1]
+  stretch.value_after(frames - began)
 }
 
 pub fn ReferenceTimer.drift_after(self, frames: Frames) -> F64 {
@@ -61,9 +63,9 @@ pub fn ReferenceTimer.crossing(self, threshold: Threshold) -> Crossing {
     return if moves_away(threshold, start, @freeze.value) { :moves_away } else { :freezes_short }
   }
 
-  // A timer never turns back, so the legs that start short of the threshold all come first.
-  started_short = @legs.partition_point(leg => not threshold.is_met_by(leg.stretch.first))
-  Leg { frame, stretch } = @legs[started_short - 1]
+  // A timer never turns back, so the stretches that start short of the threshold all come first.
+  started_short = @stretches.partition_point(((_, each)) => not threshold.is_met_by(each.first))
+  (frame, stretch) = @stretches[started_short - 1]
   :at(frame + steps_to_meet(stretch, threshold))
 }
 
@@ -83,10 +85,10 @@ fn moves_away(threshold: Threshold, start: F64, end: F64) -> Bool {
   }
 }
 
-// The drift goes one way along each leg, and after the freeze.
+// The drift goes one way along each stretch, and after the freeze.
 pub fn ReferenceTimer.drift_crossing(self, tolerance: F64) -> DriftCrossing {
   var spans: List<(Frames, Frames)> = []
-  for leg in @legs { spans.push((leg.frame, leg.frame + leg.stretch.steps)) }
+  for (began, stretch) in @stretches { spans.push((began, began + stretch.steps)) }
   spans.push((@freeze.frame, Int.max_value()))
   for (first, last) in spans {
     if not @is_within(tolerance, first) { return :at(first) }

@@ -1,11 +1,9 @@
 // Finds how far a timer can go in one leap. This is the simple way, which the reference timer
 // is built on. The package itself doesn't call it.
 //
-// A binade is the floats of one sign from a power of two up to the next. They're evenly spaced, so
-// adding the increment to any of them leaves the same remainder to be rounded, and moves it the
-// same distance. The exception is a tie, which goes to the even neighbor. It moves an odd float an
-// odd number of places, and from then on the timer is even and moves an even number. So once two
-// steps in a row are equal, all the steps that land inside the binade are.
+// A stretch here stays inside one binade, which is the floats of one sign from a power of two up to
+// the next. Once two steps in a row are equal, all the steps that land inside the binade are, for
+// the reason that levels.stet gives.
 //
 // Evenly spaced floats of any width have evenly spaced F64 bit patterns, so a leap is one integer
 // multiplication on those.
@@ -16,7 +14,7 @@ const fraction_bits = 52
 const binade_size = 1 << fraction_bits
 
 // The values that a timer holds on `steps + 1` frames in a row. Each step adds `stride` to the
-// value's position. A value that starts no steady run is a stretch by itself, with no steps.
+// value's position. A value whose next steps aren't steady is a stretch by itself, with no steps.
 pub type Stretch { pub readonly first: F64, stride: Int = 0, pub readonly steps: Int = 0 }
 
 // Returns the stretch that starts at `first`. Both numbers have to be floats of the given width.

@@ -1,4 +1,4 @@
-// A timer never turns back, so the frames that meet a threshold are all in one run.
+// A timer never turns back, so the frames that meet a threshold are all together.
 
 import ../course { Course, has_passed, model_of }
 import ../games { Game }

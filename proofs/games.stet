@@ -148,17 +148,17 @@ pub spec fn Game.is_steps_from(self, first: Int, frame: Int, step: Int) -> Bool 
 }
 
 // Whether all the steps between two frames are equal.
-pub spec fn Game.is_run(self, first: Int, last: Int) -> Bool {
+pub spec fn Game.is_stretch(self, first: Int, last: Int) -> Bool {
   opaque
 
   every frame in first..=last { @is_steps_from(first, frame, @step_after(first)) }
 }
 
-pub proof fn one_frame_is_run(game: Game, frame: Int) { claim game.is_run(frame, frame) }
+pub proof fn one_frame_is_stretch(game: Game, frame: Int) { claim game.is_stretch(frame, frame) }
 
-pub proof fn frozen_is_run(game: Game, frozen: Int, first: Int, last: Int) {
+pub proof fn frozen_is_stretch(game: Game, frozen: Int, first: Int, last: Int) {
   require 0 <= frozen <= first, not game.changes_on(frozen + 1)
-  claim game.is_run(first, last)
+  claim game.is_stretch(first, last)
 
   stays_frozen(game, frozen, first)
   prove every frame in first..=last {

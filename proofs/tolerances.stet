@@ -1,5 +1,5 @@
-// Along a run of equal steps the exact error is a straight line, and rounding it keeps its order.
-// So the frames of a run that are within a tolerance are all together.
+// Along a stretch the exact error changes at a steady rate, and rounding it keeps its order.
+// So the frames of a stretch that are within a tolerance are all together.
 
 import ../exact as sums
 import ../games { Game }
@@ -49,9 +49,9 @@ proof fn frame_is_within(watch: Watch, first: Int, frame: Int, last: Int, step: 
   rounding.rounding_keeps_order(watch.error(frame), watch.error(high), size_of(:f64))
 }
 
-// A run that's within the tolerance on its first frame and on a later one is so between them.
-pub proof fn run_is_within(watch: Watch, first: Int, inside: Int, last: Int) {
-  require first <= inside <= last, watch.game.is_run(first, last)
+// A stretch that's within the tolerance on its first frame and on a later one is so between them.
+pub proof fn stretch_is_within(watch: Watch, first: Int, inside: Int, last: Int) {
+  require first <= inside <= last, watch.game.is_stretch(first, last)
   require not watch.is_exceeded(first), not watch.is_exceeded(inside)
   claim every frame in first..=inside { not watch.is_exceeded(frame) } by {
     frame_is_within(watch, first, frame, inside, watch.game.step_after(first))

@@ -1,4 +1,4 @@
-// The frames along a line are a run of equal steps.
+// The frames along a line are a stretch of equal steps, and a timer has few stretches.
 
 part of course
 
@@ -32,7 +32,7 @@ proof fn line_gives_height(
   models.value_is_float(model, level, places)
 }
 
-proof fn line_is_run(
+proof fn line_is_stretch(
   course: Course,
   game: Game,
   freeze: Int,
@@ -46,7 +46,7 @@ proof fn line_is_run(
   require course.describes(game, freeze), 1 <= first < last < outward.horizon
   require course.is_on_line(level, side, model, first), course.is_on_line(level, side, model, last)
 
-  claim game.is_run(first, last)
+  claim game.is_stretch(first, last)
 
   stride = model.stride(level)
   rise = stride * model.place(level)
@@ -57,33 +57,35 @@ proof fn line_is_run(
   }
 }
 
-proof fn level_gives_run(course: Course, game: Game, freeze: Int, level: Int, frame: Int) {
+proof fn level_gives_stretch(course: Course, game: Game, freeze: Int, level: Int, frame: Int) {
   spec time = frame - course.origin
 
   require course.describes(game, freeze), 1 <= frame <= 1 << 58, -2 <= level <= 65
   require course.levels().level_after(time.abs()) <= level + 1
 
-  claim if course.steps_on_level(level, time) is some(steps) { game.is_run(frame, frame + steps) }
+  claim if course.steps_on_level(level, time) is some(steps) {
+    game.is_stretch(frame, frame + steps)
+  }
 
   side = if time < 0 { -1 } else { 0 }
   if course.steps_on_level(level, time) is some(steps) and steps > 0 {
     frame_fits_line(course, game, freeze, level, side, frame)
-    line_is_run(course, game, freeze, level, side, frame, frame + steps)
+    line_is_stretch(course, game, freeze, level, side, frame, frame + steps)
   }
 }
 
-pub proof fn lines_give_run(course: Course, game: Game, freeze: Int, frame: Int) {
+pub proof fn lines_give_stretch(course: Course, game: Game, freeze: Int, frame: Int) {
   require course.describes(game, freeze), 1 <= frame <= 1 << 58
-  claim game.is_run(frame, frame + course.steps_along_line(frame))
+  claim game.is_stretch(frame, frame + course.steps_along_line(frame))
 
   likely = course.levels().level_after((frame - course.origin).abs())
-  level_gives_run(course, game, freeze, likely, frame)
-  level_gives_run(course, game, freeze, likely + 1, frame)
-  level_gives_run(course, game, freeze, likely - 1, frame)
+  level_gives_stretch(course, game, freeze, likely, frame)
+  level_gives_stretch(course, game, freeze, likely + 1, frame)
+  level_gives_stretch(course, game, freeze, likely - 1, frame)
 }
 
-// How many runs there are from a frame up to the freeze.
-pub spec fn Course.runs_from(self, frame: Int, freeze: Int) -> Int {
+// How many stretches there are from a frame up to the freeze.
+pub spec fn Course.stretches_from(self, frame: Int, freeze: Int) -> Int {
   opaque
 
   decreases max(freeze - frame, 0)
@@ -91,7 +93,7 @@ pub spec fn Course.runs_from(self, frame: Int, freeze: Int) -> Int {
 
   if not 0 <= frame < freeze <= 1 << 58 { return 0 }
 
-  1 + @runs_from(frame + 1 + if frame == 0 { 0 } else { @steps_along_line(frame) }, freeze)
+  1 + @stretches_from(frame + 1 + if frame == 0 { 0 } else { @steps_along_line(frame) }, freeze)
 }
 
 // The power of two at which a timer leaves the line with this index.
@@ -109,7 +111,7 @@ proof fn lines_end_in_order(course: Course, model: Model, early: Int, late: Int)
   if low >= 0 { models.floors_rise(model, low + 2, high + 2) }
 }
 
-proof fn run_leaves_line(course: Course, game: Game, freeze: Int, level: Int, frame: Int) {
+proof fn stretch_leaves_line(course: Course, game: Game, freeze: Int, level: Int, frame: Int) {
   spec model = model_of(game)
   spec time = frame - course.origin
   spec side = if time < 0 { -1 } else { 0 }
@@ -137,8 +139,8 @@ proof fn run_leaves_line(course: Course, game: Game, freeze: Int, level: Int, fr
 }
 
 // The timer has left its first `passed` lines, and has since been on none for `missed` frames. Each
-// line is one run, and at most 45 single frames come before it.
-proof fn few_runs_remain(
+// line is one stretch, and at most 45 single frames come before it.
+proof fn few_stretches_remain(
   course: Course,
   game: Game,
   freeze: Int,
@@ -154,9 +156,9 @@ proof fn few_runs_remain(
   require every earlier in frame - missed..frame { not course.knows(earlier) }
   decreases max(freeze - frame, 0)
 
-  claim course.runs_from(frame, freeze) <= 46 * (course.intercepts.size - passed) + 45 - missed
+  claim course.stretches_from(frame, freeze) <= 46 * (course.intercepts.size - passed) + 45 - missed
 
-  unfold course.runs_from(frame, freeze)
+  unfold course.stretches_from(frame, freeze)
   if frame < freeze and course.knows(frame) {
     time = frame - course.origin
     likely = course.levels().level_after(time.abs())
@@ -170,20 +172,27 @@ proof fn few_runs_remain(
 
     index = course.index_of(level, if time < 0 { -1 } else { 0 })
     prove course.steps_on_level(level, time) == course.steps_along_line(frame)
-    run_leaves_line(course, game, freeze, level, frame)
+    stretch_leaves_line(course, game, freeze, level, frame)
     if index < passed { lines_end_in_order(course, model, index, passed - 1) }
-    few_runs_remain(course, game, freeze, frame + 1 + course.steps_along_line(frame), index + 1, 0)
+    few_stretches_remain(
+      course,
+      game,
+      freeze,
+      frame + 1 + course.steps_along_line(frame),
+      index + 1,
+      0,
+    )
   } else if frame < freeze {
     prove course.steps_along_line(frame) == 0
     if missed == 45 { knows_recent_frame(course, game, freeze, frame) }
     if passed > 0 { models.frame_steps(model, frame) }
-    few_runs_remain(course, game, freeze, frame + 1, passed, missed + 1)
+    few_stretches_remain(course, game, freeze, frame + 1, passed, missed + 1)
   }
 }
 
-pub proof fn runs_are_few(course: Course, game: Game, freeze: Int) {
+pub proof fn stretches_are_few(course: Course, game: Game, freeze: Int) {
   require course.describes(game, freeze), freeze <= 1 << 58
-  claim course.runs_from(0, freeze) <= 46 * 107
+  claim course.stretches_from(0, freeze) <= 46 * 107
 
-  few_runs_remain(course, game, freeze, 1, 0, 0)
+  few_stretches_remain(course, game, freeze, 1, 0, 0)
 }
