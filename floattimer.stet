@@ -10,7 +10,7 @@ pub module
 must only panic explicitly
 
 import ./course { Chart, Course }
-import ./exact
+import ./sums
 import ./games { Game }
 import ./laps
 import ./proofs/crossings { meets }
@@ -221,19 +221,19 @@ fn Timer.next(self, value: F64) -> F64 {
 pub fn Timer.drift_after(self, frames: Frames) -> F64 {
   // It's the true error of the loop's value, with one rounding.
   claim if floats_are_standard() and conversions_are_standard() {
-    exact.is_excess(result, @game().at(frames), @given().0, frames, @given().1)
+    sums.is_excess(result, @game().at(frames), @given().0, frames, @given().1)
   }
 
   claim terminates
   claim widths.add.calls.size <= 64
 
   proof if floats_are_standard() {
-    place = exact.finest_place(@given_start, @given_increment)
-    exact.inputs_are_whole(@given_start, @given_increment)
+    place = sums.finest_place(@given_start, @given_increment)
+    sums.inputs_are_whole(@given_start, @given_increment)
     drifts.value_is_whole(@game(), @given_start, @given_increment, place, frames)
   }
 
-  exact.excess(@value_after(frames), @given_start, frames, @given_increment)
+  sums.excess(@value_after(frames), @given_start, frames, @given_increment)
 }
 
 // Finds the first frame whose value meets the threshold. That's frame 0 if the start does.

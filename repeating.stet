@@ -6,7 +6,7 @@
 
 part proofs/marks
 
-import ./exact
+import ./sums
 import ./floattimer { Frames, Freeze }
 import ./laps { Lap, Restart, Rule }
 import ./proofs/floats
@@ -258,11 +258,11 @@ pub fn RepeatingTimer.drift_after(self, frames: Frames) -> F64 {
   proof floats.exact_has_sign(@given.start)
   proof floats.exact_has_sign(@given.increment)
   proof floats.exact_has_sign(@given.period)
-  exact.wide_sum([
-    exact.times(1, value),
-    exact.times(firings, if @rule.increment > 0.0 { @given.period } else { -@given.period }),
-    exact.times(1, -@given.start),
-    exact.times(frames, -@given.increment),
+  sums.wide_sum([
+    sums.times(1, value),
+    sums.times(firings, if @rule.increment > 0.0 { @given.period } else { -@given.period }),
+    sums.times(1, -@given.start),
+    sums.times(frames, -@given.increment),
   ])
 }
 

@@ -2,7 +2,7 @@
 // reach. It goes from one stretch to the next by real additions, keeps them all, and answers by
 // binary search.
 
-import ../exact
+import ../sums
 import ../floattimer { Crossing, DriftCrossing, Frames, Freeze, Threshold, Width }
 import ./loops { awkward_loops }
 import ./stretches { Stretch }
@@ -49,10 +49,10 @@ pub fn ReferenceTimer.drift_after(self, frames: Frames) -> F64 {
   value = @value_after(frames)
   if not value.is_finite() { return value }
 
-  exact.sum([
-    exact.times(1, value),
-    exact.times(1, -@given_start),
-    exact.times(frames, -@given_increment),
+  sums.sum([
+    sums.times(1, value),
+    sums.times(1, -@given_start),
+    sums.times(frames, -@given_increment),
   ])
 }
 

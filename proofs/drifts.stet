@@ -1,4 +1,4 @@
-// A timer's values have no bits below the last place of its finer input, as `exact.excess` needs.
+// A timer's values have no bits below the last place of its finer input, as `sums.excess` needs.
 
 import ../games { Game }
 import ../rounding { is_multiple, is_power }

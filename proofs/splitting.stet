@@ -1,6 +1,6 @@
 // Why `split_excess` rounds only once.
 
-part of exact
+part of sums
 
 spec fn finer_of(start: F64, increment: F64) -> F64 {
   if start == 0.0 or increment.abs() < start.abs() { increment.abs() } else { start.abs() }

@@ -1,6 +1,6 @@
 // Why the terms of the slower sums are exact, and fit.
 
-part of exact
+part of sums
 
 // A term's exact value.
 pub spec fn Term.worth(self) -> Int {

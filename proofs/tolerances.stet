@@ -1,7 +1,7 @@
 // Along a stretch the exact error changes at a steady rate, and rounding it keeps its order.
 // So the frames of a stretch that are within a tolerance are all together.
 
-import ../exact as sums
+import ../sums
 import ../games { Game }
 import ../rounding { rounded }
 import ../standard { exact, size_of }

@@ -41,7 +41,7 @@ pub inline fn excess(value: F64, start: F64, count: Int, increment: F64) -> F64 
     is_excess(result, value, start, count, increment)
   }
 
-  split_excess(value, start, count, increment) else plain_excess(value, start, count, increment)
+  split_excess(value, start, count, increment) else integer_excess(value, start, count, increment)
 }
 
 // Works the excess out in F64s, or returns none if the terms are too far apart in size for that.
@@ -76,8 +76,9 @@ inline fn split_excess(value: F64, start: F64, count: Int, increment: F64) -> F6
   (third - bias) + (lost_from_value + lost_from_start + lost_from_product)
 }
 
-// This is `simd` only because that keeps it from being inlined, which would slow the common case.
-simd fn plain_excess(value: F64, start: F64, count: Int, increment: F64) -> F64 {
+// Works the excess out in integers, which suits any terms. This is `simd` only because that keeps
+// it from being inlined, which would slow the common case.
+simd fn integer_excess(value: F64, start: F64, count: Int, increment: F64) -> F64 {
   proved require start.is_finite() and count >= 0 and increment.is_finite()
   claim if conversions_are_standard() { is_excess(result, value, start, count, increment) }
 

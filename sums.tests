@@ -40,7 +40,7 @@ fn random_term(edit rng: random.Rng, base: Int) -> Term {
 
 // The terms are up to 2^60 apart, so that some are just too far apart for F64s and some just
 // aren't.
-test "the excess in F64s agrees with the plain one" (seed: u64) {
+test "the excess in F64s agrees with the one in integers" (seed: u64) {
   var rng = random.new(seed)
   for _ in 0..200 {
     base = [-1074, -1030, 0, 960][rng.below(4)]
@@ -49,7 +49,7 @@ test "the excess in F64s agrees with the plain one" (seed: u64) {
     count = rng.below(1 << rng.below(56))
     value = start + F64([count, rng.below(count + 1)][rng.below(2)]) * increment
     expect excess(value, start, count, increment).bits()
-      == plain_excess(value, start, count, increment).bits()
+      == integer_excess(value, start, count, increment).bits()
   }
 }
 
