@@ -36,12 +36,12 @@ pub fn chart(second: F64, increment: F64, width: Width, game: ProofOnly<Game>) -
   tie = significand.trailing_zeros() + fraction_bits - 62
   top = min(fraction_bits + Int(tie <= fraction_bits), widths.max_exponent(width) - exponent(unit))
 
-  proof strides.tie_has_even_stride(significand, fraction_bits)
+  proof tie_has_even_stride(significand, fraction_bits)
   proof if applies { top_is_right(game, tie, top) }
 
   (frame, value) = leave_zero(second, increment, unit, width, game, proof_only(top))
   (side, level, offset) = locate(value / unit, is_inclusive: false, fraction_bits)
-  proof if level <= top { strides.stride_fits(levels, level) }
+  proof if level <= top { stride_fits(levels, level) }
   proof if applies { start_is_right(game, model, unit, top, frame) }
   if level > top { return Chart { course: Course.empty(width), frame, value } }
 
@@ -62,7 +62,7 @@ pub fn chart(second: F64, increment: F64, width: Width, game: ProofOnly<Game>) -
     )
   } else {
     stride = levels.stride(level)
-    proof strides.leap_fits(levels, level, offset / stride)
+    proof leap_fits(levels, level, offset / stride)
 
     // This is an estimate. Any origin gives the same lines, and a good one finds them sooner.
     distance = (value / increment).to_int_clamped(offset / stride, 2 << level)
@@ -208,7 +208,7 @@ inline fn go_inward(
   }
 
   count = intercepts.size
-  proof strides.leap_fits(levels, count, room / levels.stride(count))
+  proof leap_fits(levels, count, room / levels.stride(count))
   var frame = room / levels.stride(count), gap = room % levels.stride(count)
   proof if applies { inward.leap_is_right(model, count, 1, room + 1, frame) }
 
@@ -232,9 +232,9 @@ inline fn go_inward(
     // The step down is a stride of the lower level, whose places are half as long. If that falls
     // short of the power of two, the real sum is rounded to it.
     stride = levels.stride(count - index)
-    proof strides.stride_fits(levels, count - index)
+    proof stride_fits(levels, count - index)
     leap = levels.leap(stride, ahead: max(stride - 2 * (gap + 1), 0))
-    proof strides.leap_fits(levels, count - index, leap.frames - 1)
+    proof leap_fits(levels, count - index, leap.frames - 1)
     proof if applies {
       offset = model.size() - max(stride - 2 * (gap + 1), 0)
       inward.enters_level_below(model, count - index, 1 + frame, gap + 1)
@@ -259,7 +259,7 @@ inline fn go_inward(
       inward.line_extends(model, count - index, 1 + last_frames[index], lasts[index], 1 + origin)
     }
 
-    proof strides.travel_fits(levels, count - index, origin - last_frames[index])
+    proof travel_fits(levels, count - index, origin - last_frames[index])
     intercepts[index] -= (origin - last_frames[index]) * levels.stride(count - index)
   }
 
@@ -291,7 +291,7 @@ inline fn cross_zero(
   claim if applies { timing.is_timed(model, origin) }
 
   stride = levels.stride(0)
-  proof strides.stride_fits(levels, 0)
+  proof stride_fits(levels, 0)
   room = 2 * (levels.size() + offset) + 2 * levels.size() - 1
   proof if applies {
     models.stride_is_rounded_increment(model, 0)
@@ -367,7 +367,7 @@ inline fn go_outward(
 
     intercepts[index] = offset - distance * stride
     leap = levels.leap(stride, ahead: offset)
-    proof strides.leap_fits(levels, level, leap.frames - 1)
+    proof leap_fits(levels, level, leap.frames - 1)
     proof if applies {
       models.stride_is_rounded_increment(model, level)
       outward.leap_is_right(model, level, origin, distance, offset, leap.frames, leap.gap)
@@ -402,7 +402,7 @@ inline fn go_outward(
     stride = levels.stride(level)
     intercepts[index] = offset - distance * stride
     leap = levels.leap(stride, ahead: offset)
-    proof strides.leap_fits(levels, level, leap.frames - 1)
+    proof leap_fits(levels, level, leap.frames - 1)
     proof if applies {
       models.stride_is_rounded_increment(model, level)
       outward.leap_is_right(model, level, origin, distance, offset, leap.frames, leap.gap)

@@ -16,7 +16,10 @@ part proofs/units
 part proofs/values
 
 import ./games { Game }
-import ./levels as strides { Digits, Level, Levels, Places }
+import ./levels {
+  Digits, Level, Levels, Places, leap_fits, likely_level_fits, stride_fits, tie_has_even_stride,
+  travel_fits,
+}
 import ./proofs/ends
 import ./proofs/floats
 import ./proofs/inward
@@ -101,8 +104,8 @@ inline fn Course.offset_on_level(self, level: Int, time: Int) -> Int? {
   side = side_of(time)
   intercept = try @intercepts.get(@line_index(level, side))
   stride = @levels().stride(level)
-  proof strides.likely_level_fits(@levels(), time.abs(), level)
-  proof strides.travel_fits(@levels(), level, time.abs())
+  proof likely_level_fits(@levels(), time.abs(), level)
+  proof travel_fits(@levels(), level, time.abs())
   offset = intercept + time.abs() * stride
 
   // Going outward, an offset of up to one stride may be the level's first.
@@ -153,7 +156,7 @@ pub inline fn Course.passing(self, limit: F64, is_inclusive: Bool) -> Passing {
 
   // That many steps from the origin, the line is at its last point on the limit's inner side.
   stride = @levels().stride(level)
-  proof strides.stride_fits(@levels(), level)
+  proof stride_fits(@levels(), level)
   steps = (offset - @intercepts[index]) / stride
   frame = @origin + 1 + (steps ^ side)
 

@@ -3,7 +3,7 @@
 
 part strides_in_model
 
-import ../levels as strides { Levels }
+import ../levels { Levels, strides_halve, tie_has_even_stride }
 import ../rounding { is_multiple, is_power, is_size, rounded, two_to }
 import ../widths { FractionBits }
 

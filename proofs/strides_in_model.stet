@@ -81,8 +81,8 @@ pub proof fn stride_is_rounded_increment(model: Model, level: Int) {
   claim if level == 0 { stride == model.grains() } else { stride <= model.size() }
 
   strides_by_bits(model.significand, model.fraction_bits, level)
-  strides.tie_has_even_stride(model.significand, model.fraction_bits)
-  strides.strides_halve(model.levels(), level)
+  tie_has_even_stride(model.significand, model.fraction_bits)
+  strides_halve(model.levels(), level)
 }
 
 proof fn quarters_fit(model: Model, level: Int) {

@@ -101,7 +101,7 @@ proof fn frame_fits_line(
   claim model.stride(level) == course.levels().stride(level) >= max(intercept, 1)
   claim model.size() == course.levels().size()
 
-  strides.stride_fits(course.levels(), level)
+  stride_fits(course.levels(), level)
   models.floors_rise(model, level + 1, course.top() + 1)
   if side < 0 {
     inward.line_gives(model, level, course.origin, intercept, frame)
