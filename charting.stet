@@ -168,7 +168,7 @@ inline fn split(number: F64) -> (u64, F64) {
   fraction = number.bits() & f64_fraction_mask
   sign_and_exponent = number.bits() - fraction
   if number.abs() >= F64.smallest_normal() {
-    return (top_bit | (fraction << 11), F64.from_bits(sign_and_exponent))
+    return (top_bit | (fraction << (63 - f64_fraction_bits)), F64.from_bits(sign_and_exponent))
   }
 
   zeros = fraction.leading_zeros()

@@ -15,6 +15,7 @@ part proofs/passings
 part proofs/units
 part proofs/values
 
+import ./f64_layout { f64_exponent_bias, f64_fraction_bits, f64_fraction_mask }
 import ./games { Game }
 import ./levels {
   Digits, Level, Levels, Places, leap_fits, likely_level_fits, stride_fits, tie_has_even_stride,
@@ -29,10 +30,6 @@ import ./proofs/timing
 import ./rounding { two_to }
 import ./standard { exact, floats_are_standard, least_of, one, range_of, size_of }
 import ./widths { FractionBits, Width }
-
-const f64_fraction_bits = 52
-const f64_fraction_mask = (1 << f64_fraction_bits) - 1
-const f64_exponent_bias = 1023
 
 // The small fields are together, and not in a Levels and a Timer, so that they share one word.
 pub type Course {

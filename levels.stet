@@ -19,6 +19,7 @@
 
 part proofs/strides
 
+import ./f64_layout { f64_fraction_bits }
 import ./widths { FractionBits }
 
 pub type Level = Int where 0 <= it < 64
@@ -88,7 +89,7 @@ inline fn Levels.divide_level(self, stride: Places) -> (Places, Places) {
   if stride >= short_strides { return (length / stride, length % stride) }
 
   proof table_divides(stride, @fraction_bits)
-  steps = steps_in_f64_level[stride] >> (52 - @fraction_bits)
+  steps = steps_in_f64_level[stride] >> (f64_fraction_bits - @fraction_bits)
   (steps, length - steps * stride)
 }
 
@@ -97,6 +98,6 @@ const steps_in_f64_level = steps_table()
 
 fn steps_table() -> [Places; short_strides] {
   var steps: [Places; short_strides] = [0; short_strides]
-  for stride in 1..short_strides { steps[stride] = ((1 << 52) - 1) / stride }
+  for stride in 1..short_strides { steps[stride] = ((1 << f64_fraction_bits) - 1) / stride }
   steps
 }

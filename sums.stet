@@ -4,15 +4,13 @@
 part proofs/splitting, proofs/terms
 
 import big { Integer }
+import ./f64_layout { f64_fraction_bits, f64_min_exponent }
 import ./proofs/floats
 import ./rounding { is_multiple, is_power, rounded, two_to }
 import ./standard {
   conversions_are_standard, exact, floats_are_standard, is_rounding, least_of, one, range_of,
   size_of,
 }
-
-const fraction_bits = 52
-const min_exponent = -1074
 
 // Three numbers of this many bits add up to one that fits an i128.
 const narrow_bits = 125
@@ -91,7 +89,7 @@ simd fn integer_excess(value: F64, start: F64, count: Int, increment: F64) -> F6
 
 // The number `digits * 2^exponent`, whose digits take up at most `bits` bits.
 pub type Term { digits: i128, bits: Int, exponent: Int }
-  claim 0 <= @bits <= 116 and @digits.abs() < 1 << @bits and min_exponent <= @exponent < 1024
+  claim 0 <= @bits <= 116 and @digits.abs() < 1 << @bits and f64_min_exponent <= @exponent < 1024
 
 // Returns `count * value`, with no rounding.
 pub fn times(count: Int, value: F64) -> Term {
@@ -100,14 +98,14 @@ pub fn times(count: Int, value: F64) -> Term {
 
   // A subnormal has the same scale as the smallest normal floats, but no leading 1.
   magnitude = Int(value.abs().bits())
-  scale = max((magnitude >> fraction_bits) - 1, 0)
-  significand = magnitude - (scale << fraction_bits)
+  scale = max((magnitude >> f64_fraction_bits) - 1, 0)
+  significand = magnitude - (scale << f64_fraction_bits)
   proof product_fits(count, significand)
   proof float_is_term(value, count, significand, scale)
   Term {
     digits: i128(count) * if value < 0.0 { -significand } else { significand },
     bits: count.bit_width() + significand.bit_width(),
-    exponent: min_exponent + scale,
+    exponent: f64_min_exponent + scale,
   }
 }
 
@@ -154,12 +152,12 @@ pub fn wide_sum(terms: [Term]) -> F64 {
   for at, term in terms {
     invariant total.value() * two_to(52) == worth_of(terms, at)
 
-    proof term_shifts(term, min_exponent)
-    total = total.add(Integer.from_i128(term.digits).shl(term.exponent - min_exponent))
+    proof term_shifts(term, f64_min_exponent)
+    total = total.add(Integer.from_i128(term.digits).shl(term.exponent - f64_min_exponent))
   }
 
   overflow = if total.negative { -F64.infinity() } else { F64.infinity() }
-  divisor = Integer.from_int(1).shl(-min_exponent)
+  divisor = Integer.from_int(1).shl(-f64_min_exponent)
   quotient = total.divide_to_float(divisor)
   proof if conversions_are_standard() {
     big_power_is_shift(1074)

@@ -25,7 +25,7 @@ proof fn float_is_term(value: F64, count: Int, significand: Int, scale: Int) {
 proof fn term_shifts(term: Term, lowest: Int) {
   spec shift = term.exponent - lowest
 
-  require min_exponent <= lowest <= term.exponent
+  require f64_min_exponent <= lowest <= term.exponent
 
   claim term.worth() == (term.digits << shift) * two_to(lowest + 1126)
 
@@ -51,7 +51,7 @@ proof fn shift_fits(digits: Int, bits: Int, shift: Int) {
 }
 
 proof fn scaling(digits: i128, exponent: Int) {
-  require conversions_are_standard(), min_exponent <= exponent <= Int.max_value()
+  require conversions_are_standard(), f64_min_exponent <= exponent <= Int.max_value()
   require digits == 0 or exponent < 1024
   claim is_rounding(F64(digits).ldexp(exponent), digits * two_to(exponent + 1126), :f64)
 
