@@ -6,6 +6,9 @@ part of course
 // zero.
 const last_inward_distance = 2
 
+// A timer passes at most 53 powers of two on each side of zero. Only claims and tests use this.
+const most_leaps = 2 * 53
+
 // A course, the frame on which the timer freezes, and its final value.
 pub data Chart { course: Course, frame: Int, value: F64 }
 
@@ -18,9 +21,7 @@ pub fn chart(second: F64, increment: F64, width: Width, game: ProofOnly<Game>) -
   claim 1 <= result.frame <= 1 << 58 and result.course.width == width
   claim if applies { game.freezes(result.frame, result.value) }
   claim if applies { result.course.describes(game, result.frame) }
-
-  // A timer passes at most 53 powers of two on each side of zero.
-  claim Levels.leap.calls.size <= 2 * 53
+  claim Levels.leap.calls.size <= most_leaps
 
   if increment == 0.0 {
     proof if applies { games.zero_freezes(game) }

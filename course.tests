@@ -1,17 +1,17 @@
 import ./checking/reference { ReferenceTimer }
 import ./checking/loops { Loop, awkward_loops }
 
-// Only frames near zero, or at the edge of a level, are left to real additions.
-const most_additions = 16
+// Only frames near zero, or at the edge of a level, are left to real additions. That's far fewer in
+// a row than the `most_additions` that a question is proved to keep within.
+const most_frames_off_line = 16
 
 fn course_of(game: Loop) -> Course {
   Loop { start, increment, width } = game
   chart(game.next(start), increment, width, proof_only(Game { start, increment, width })).course
 }
 
-// A timer passes at most 56 binades on each side of zero.
-test "a timer's whole life takes few leaps" (seed: u64) {
-  for game in awkward_loops(seed) { expect course_of(game).intercepts.size <= 2 * 56 }
+test "a timer's whole life takes no more lines than it's allowed leaps" (seed: u64) {
+  for game in awkward_loops(seed) { expect course_of(game).intercepts.size <= most_leaps }
 }
 
 test "every frame is soon after the start, or after a frame that's on a line" (seed: u64) {
@@ -20,8 +20,10 @@ test "every frame is soon after the start, or after a frame that's on a line" (s
     charted = course_of(game)
     for (began, stretch) in ReferenceTimer.new(game.start, game.increment, game.width).stretches {
       frame = began + stretch.steps * halves / 2
-      expect frame <= most_additions
-        or most_additions.any_below(back => charted.value_on_any_line(frame - back) is not none)
+      expect frame <= most_frames_off_line
+        or most_frames_off_line.any_below(
+          back => charted.value_on_any_line(frame - back) is not none
+        )
     }
   }
 }
@@ -33,7 +35,7 @@ test "a passing that's left to real additions takes few of them" (seed: u64, is_
     for (began, stretch) in reference.stretches {
       passed_on = began + Int(not is_inclusive)
       if passed_on > 0 and charted.passing(stretch.first, is_inclusive) is :soon_after(frame) {
-        expect frame < passed_on <= frame + most_additions
+        expect frame < passed_on <= frame + most_frames_off_line
       }
     }
   }
@@ -65,7 +67,7 @@ test "a line's steps are equal, and few frames are left between lines" (seed: u6
 
       frame += steps + 1
       stretch_count += 1
-      expect stretch_count <= 3 * charted.intercepts.size + most_additions
+      expect stretch_count <= 3 * charted.intercepts.size + most_frames_off_line
     }
   }
 }
