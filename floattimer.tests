@@ -1,11 +1,7 @@
 import random
 import ./checking/reference { ReferenceTimer }
 import ./checking/loops { Loop, awkward_loops }
-
-const sixtieth = 1.0 / 60.0
-const month = 30 * 24 * 60 * 60 * 60
-const smallest = F64.from_bits(1)
-const infinity = F64.infinity()
+import ./checking/numbers { infinity, month, sixtieth, smallest }
 
 fn timer_for(game: Loop) -> Timer { Timer.new(game.start, game.increment, game.width) }
 

@@ -3,13 +3,13 @@
 import random
 import ./floattimer { RepeatingTimer, Restart, Timer, Width }
 import ./checking/loops { Loop, RepeatingLoop, awkward_loops, awkward_repeating_loop }
+import ./checking/numbers { sixtieth }
 
 const readme: Str = embed "README.md"
 const notes: Str = embed "NOTES.md"
 const plain_calls: Str = embed "floattimer.stet"
 const repeating_calls: Str = embed "repeating.stet"
 
-const sixtieth = 1.0 / 60.0
 const hour = 216_000
 
 // Whether one paragraph or list item of the README has all of these.

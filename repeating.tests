@@ -1,10 +1,8 @@
 import random { Rng }
 import ./checking/loops { RepeatingLoop, State, awkward_repeating_loop }
+import ./checking/numbers { infinity, month, sixtieth }
 
-const sixtieth = 1.0 / 60.0
-const month = 155_520_000
 const largest = Int.max_value()
-const infinity = F64.infinity()
 
 fn timer_for(game: RepeatingLoop) -> RepeatingTimer {
   restart: Restart = if game.carries { :carry } else { :reset }

@@ -1,6 +1,5 @@
 import random
-
-const smallest = F64.from_bits(1)
+import ./checking/numbers { smallest }
 
 test "huge terms cancel and leave any float as it was" (value: F64) {
   if not value.is_finite() { return }

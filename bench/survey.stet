@@ -7,8 +7,8 @@ const lowest_rate = 24
 const highest_rate = 360
 const start_count = 2000
 const latest_start = 7200.0
-const month = 30 * 24 * 60 * 60
-const periods = [60, 60 * 60, 24 * 60 * 60, month]
+const seconds_in_month = 30 * 24 * 60 * 60
+const periods = [60, 60 * 60, 24 * 60 * 60, seconds_in_month]
 
 const kept_count = 10_000
 const question_count = 30_000_000
@@ -81,11 +81,11 @@ fn question_kept_timers() -> u64 {
   kept = List.filled_by(kept_count, _ => any_timer(edit rng))
   for _ in 0..question_count / 3 {
     first = kept[rng.below(kept_count)]
-    checksum.add(first.timer.value_after(rng.below(month * first.clock.rate)).bits())
+    checksum.add(first.timer.value_after(rng.below(seconds_in_month * first.clock.rate)).bits())
     second = kept[rng.below(kept_count)]
-    checksum.add(second.timer.drift_after(rng.below(month * second.clock.rate)).bits())
+    checksum.add(second.timer.drift_after(rng.below(seconds_in_month * second.clock.rate)).bits())
     third = kept[rng.below(kept_count)]
-    checksum.add_crossing(third.clock.alarm(third.timer, rng.float() * F64(month)))
+    checksum.add_crossing(third.clock.alarm(third.timer, rng.float() * F64(seconds_in_month)))
   }
 
   checksum.total

@@ -2,9 +2,7 @@
 // between builds.
 import floattimer { RepeatingTimer, Restart, Timer, Width }
 import random { Rng }
-
-const sixtieth = 1.0 / 60.0
-const month = 155_520_000
+import ../checking/numbers { month, sixtieth }
 
 fn check_carry(increment: F64, period: F64, value: F64, firings: Int, drift: F64) {
   timer = RepeatingTimer.new(0.0, increment, period, :f32, :carry)

@@ -1,8 +1,7 @@
 // Runs real 32-bit repeating loops until well after their laps have come round, and compares the
 // package with them.
 import floattimer { RepeatingTimer }
-
-const month = 30 * 24 * 60 * 60 * 60
+import ../checking/numbers { month, sixtieth }
 
 // A question can take a tenth of a millisecond, so they're only asked this many frames apart.
 const interval = 100_003
@@ -36,9 +35,8 @@ fn compare(start: F32, increment: F32, period: F32, is_strict: Bool) {
 }
 
 fn main() {
-  sixtieth = F32(1.0 / 60.0)
-  compare(0.0, sixtieth, 1.0, is_strict: false)
-  compare(400_000.0, -sixtieth, 0.7, is_strict: true)
+  compare(0.0, F32(sixtieth), 1.0, is_strict: false)
+  compare(400_000.0, F32(-sixtieth), 0.7, is_strict: true)
 
   // These have the most laps in a cycle.
   compare(0.0, -16_777_213.0, 16_777_215.0, is_strict: false)
