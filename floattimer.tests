@@ -1,9 +1,8 @@
 import random
-import ./checking/reference { ReferenceTimer }
-import ./checking/loops { Loop, awkward_loops }
+import ./checking/helpers { timer_for }
+import ./checking/loops { Loop, awkward_loops, game_clock, pick_awkward_loop }
 import ./checking/numbers { infinity, month, sixtieth, smallest }
-
-fn timer_for(game: Loop) -> Timer { Timer.new(game.start, game.increment, game.width) }
+import ./checking/reference { ReferenceTimer }
 
 fn expect_to_match(game: Loop, frames: Int) {
   timer = timer_for(game)
@@ -352,9 +351,9 @@ test "a refusal's message names the input" {
 
 // Compares every answer on the frames around each end of each of the reference timer's stretches,
 // which is where a leap can go wrong, and on one frame inside it.
-fn expect_reference_answers(start: F64, increment: F64, width: Width, edit rng: random.Rng) {
-  timer = Timer.new(start, increment, width)
-  reference = ReferenceTimer.new(start, increment, width)
+fn expect_reference_answers(game: Loop, edit rng: random.Rng) {
+  timer = timer_for(game)
+  reference = ReferenceTimer.new(game.start, game.increment, game.width)
   expect timer.freeze.frame == reference.freeze.frame
   expect timer.freeze.value.bits() == reference.freeze.value.bits()
 
@@ -376,26 +375,22 @@ fn expect_reference_answers(start: F64, increment: F64, width: Width, edit rng: 
 
 test "an awkward timer gives the reference timer's answers" (seed: u64, chosen: u8) {
   var rng = random.new(seed)
-  games = awkward_loops(seed)
-  game = games[chosen % games.size]
-  expect_reference_answers(game.start, game.increment, game.width, edit rng)
+  expect_reference_answers(pick_awkward_loop(seed, chosen), edit rng)
 }
 
 test "a game's clock gives the reference timer's answers" (seed: u64, width: Width) {
   var rng = random.new(seed)
-  start = [0.0, 1.0, 60.0, 7200.0][rng.below(4)] * rng.float()
-  increment = [1.0, -1.0][rng.below(2)] / F64(1 + rng.below(360))
-  expect_reference_answers(start, increment, width, edit rng)
+  game = game_clock(edit rng, width)
+  expect_reference_answers(game, edit rng)
 }
 
 // Such a start leaves zero by real additions, and may have finer bits than the increment.
 test "a start near zero gives the reference timer's answers" (seed: u64, chosen: u8) {
   var rng = random.new(seed)
-  games = awkward_loops(seed)
-  Loop { increment, width, .. } = games[chosen % games.size]
+  Loop { increment, width, .. } = pick_awkward_loop(seed, chosen)
   multiple = if rng.chance(0.5) { F64(rng.below(13) - 8) } else { 12.0 * rng.float() - 8.0 }
   if not width.round(multiple * increment).is_finite() { return }
-  expect_reference_answers(multiple * increment, increment, width, edit rng)
+  expect_reference_answers(Loop { start: multiple * increment, increment, width }, edit rng)
 }
 
 // A drift turns back at the end of a stretch, so a tolerance near that drift is the easiest to
@@ -419,16 +414,14 @@ fn expect_reference_drift_crossings(game: Loop, edit rng: random.Rng) {
 
 test "an awkward timer's drift crosses where the reference timer's does" (seed: u64, chosen: u8) {
   var rng = random.new(seed)
-  games = awkward_loops(seed)
-  game = unstored(games[chosen % games.size], edit rng)
+  game = unstored(pick_awkward_loop(seed, chosen), edit rng)
   expect_reference_drift_crossings(game, edit rng)
 }
 
 test "a game clock's drift crosses where the reference timer's does" (seed: u64, width: Width) {
   var rng = random.new(seed)
-  start = [0.0, 1.0, 60.0, 7200.0][rng.below(4)] * rng.float()
-  increment = [1.0, -1.0][rng.below(2)] / F64(1 + rng.below(360))
-  expect_reference_drift_crossings(Loop { start, increment, width }, edit rng)
+  game = game_clock(edit rng, width)
+  expect_reference_drift_crossings(game, edit rng)
 }
 
 // These are the owner's own cases.

@@ -1,16 +1,16 @@
 import random
+import ./checking/helpers { restart_of }
 import ./checking/loops { awkward_repeating_loop }
 
 test "a lap matches the loop until it fires or freezes" (seed: u64, width: Width, carries: Bool) {
   var rng = random.new(seed)
   for _ in 0..8 {
     game = awkward_repeating_loop(edit rng, width, carries)
-    restart: Restart = if carries { :carry } else { :reset }
     rule = Rule {
       increment: game.increment,
       period: game.period,
       width,
-      restart,
+      restart: restart_of(game),
       is_strict: game.is_strict,
     }
 

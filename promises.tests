@@ -1,9 +1,10 @@
 // Checks what the package tells its users, where a wrong or missing word would mislead them.
 
 import random
-import ./floattimer { RepeatingTimer, Restart, Timer, Width }
+import ./checking/helpers { repeating_timer_for, timer_for }
 import ./checking/loops { Loop, RepeatingLoop, awkward_loops, awkward_repeating_loop }
 import ./checking/numbers { sixtieth }
+import ./floattimer { RepeatingTimer, Timer, Width }
 
 const readme: Str = embed "README.md"
 const notes: Str = embed "NOTES.md"
@@ -89,7 +90,7 @@ test "the README's sizes are where flushing begins" {
 
 test "a game that flushes matches until it meets a number that the README warns of" (seed: u64) {
   for game in awkward_loops(seed) {
-    timer = Timer.new(game.start, game.increment, game.width)
+    timer = timer_for(game)
     var flushing = FlushingGame.new(game.width), value = game.start
     for frame in 1..=300 {
       value = flushing.add(value, game.increment)
@@ -103,8 +104,7 @@ test "a repeating game that flushes also matches until then" (seed: u64, width: 
   var rng = random.new(seed)
   game = awkward_repeating_loop(edit rng, width, carries: width is :f16 and seed % 2 == 0)
   RepeatingLoop { start, increment, period, carries, is_strict, .. } = game
-  restart: Restart = if carries { :carry } else { :reset }
-  timer = RepeatingTimer.new(start, increment, period, width, restart, is_strict)
+  timer = repeating_timer_for(game)
   (end, back, fresh) = if increment > 0.0 { (period, -period, 0.0) } else { (0.0, period, period) }
   var flushing = FlushingGame.new(width), value = start
   for frame in 1..=100 {

@@ -1,13 +1,9 @@
 import random { Rng }
+import ./checking/helpers { repeating_timer_for }
 import ./checking/loops { RepeatingLoop, State, awkward_repeating_loop }
 import ./checking/numbers { infinity, month, sixtieth }
 
 const largest = Int.max_value()
-
-fn timer_for(game: RepeatingLoop) -> RepeatingTimer {
-  restart: Restart = if game.carries { :carry } else { :reset }
-  RepeatingTimer.new(game.start, game.increment, game.period, game.width, restart, game.is_strict)
-}
 
 // A 32-bit carry can have millions of laps, which is too many for code that isn't optimized. So its
 // numbers keep only 12 bits here, and test/carries.stet tries full ones.
@@ -46,7 +42,7 @@ fn expect_state(timer: RepeatingTimer, game: RepeatingLoop, frame: Frames, state
 test "the values, the firings and the freeze match the loop" (seed: u64, width: Width) {
   var rng = random.new(seed)
   game = quick_loop(edit rng, width)
-  timer = timer_for(game)
+  timer = repeating_timer_for(game)
   states = game.states(10_000)
   for frame in 0..100 { expect_state(timer, game, frame, states[frame]) }
   for _ in 0..40 {
@@ -75,7 +71,7 @@ test "a frame in the far future is one step of the loop after the frame before i
 ) {
   var rng = random.new(seed)
   game = quick_loop(edit rng, width)
-  timer = timer_for(game)
+  timer = repeating_timer_for(game)
   for frame in awkward_frames(timer, edit rng) {
     before = timer.state_on(frame - 1)
     expect_state(timer, game, frame - 1, before)
@@ -85,7 +81,7 @@ test "a frame in the far future is one step of the loop after the frame before i
 
 test "the kth firing is on the first frame by which k are counted" (seed: u64, width: Width) {
   var rng = random.new(seed)
-  timer = timer_for(quick_loop(edit rng, width))
+  timer = repeating_timer_for(quick_loop(edit rng, width))
   total = timer.firings_after(largest)
   var ordinals: List<Int> = [1, 2, 3, laps_per_mark, timer.followed + 1, largest]
   for frame in awkward_frames(timer, edit rng) { ordinals.push(timer.firings_after(frame)) }
@@ -197,13 +193,14 @@ test "a start on the edge doesn't fire on frame 0, and fires on frame 1 even if 
 
 test "a reset is followed for only two laps" (seed: u64, width: Width) {
   var rng = random.new(seed)
-  expect timer_for(awkward_repeating_loop(edit rng, width, carries: false)).followed <= 2
+  expect repeating_timer_for(awkward_repeating_loop(edit rng, width, carries: false)).followed <= 2
 }
 
 // This is the bound that `most_laps` relies on, at the width where it's cheap to reach.
 test "a carry comes round within three laps for each half place of its period" (seed: u64) {
   var rng = random.new(seed)
-  expect timer_for(awkward_repeating_loop(edit rng, :f16, carries: true)).followed <= 3 << 12
+  expect repeating_timer_for(awkward_repeating_loop(edit rng, :f16, carries: true)).followed
+    <= 3 << 12
 }
 
 test "the drift counts all three numbers as they were given" {
@@ -223,7 +220,7 @@ test "a drift that's too large for an F64 is infinite" {
 test "until it fires, a repeating timer drifts as a plain one does" (seed: u64, width: Width) {
   var rng = random.new(seed)
   game = quick_loop(edit rng, width)
-  timer = timer_for(game)
+  timer = repeating_timer_for(game)
   frame = rng.below(if timer.firing(1) is :at(first) { first } else { largest })
   expect timer.drift_after(frame).bits()
     == floattimer.Timer.new(game.start, game.increment, width).drift_after(frame).bits()

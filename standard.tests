@@ -3,7 +3,7 @@
 
 import big { Integer }
 import random
-import ./checking/loops { Loop, awkward_loops }
+import ./checking/loops { Loop, pick_awkward_loop }
 
 fn try_on(width: Width, a: F64, b: F64, c: F64, count: Int, low: Size, high: Size) -> Bool {
   tested claim stores_right(width, c)
@@ -20,14 +20,9 @@ test "any F64s follow the standard" (width: Width, a: F64, b: F64, c: F64, count
   expect try_on(width, a, b, c, count, low, high: 1 << 56)
 }
 
-fn awkward_loop(seed: u64) -> Loop {
-  games = awkward_loops(seed)
-  games[Int(seed % u64(games.size))]
-}
-
 test "awkward floats of each width follow the standard" (seed: u64) {
   var rng = random.new(seed)
-  Loop { start, increment, width } = awkward_loop(seed)
+  Loop { start, increment, width } = pick_awkward_loop(seed, chosen: seed)
   count = Int.wrap(rng.next()) >> rng.below(64)
   high = 1 << rng.below(57)
   expect try_on(width, start, increment, start + increment, count, rng.below(high), high)
@@ -35,7 +30,7 @@ test "awkward floats of each width follow the standard" (seed: u64) {
 
 test "scaling by a power of two or a count follows the standard" (seed: u64) {
   var rng = random.new(seed)
-  Loop { start, increment, width } = awkward_loop(seed)
+  Loop { start, increment, width } = pick_awkward_loop(seed, chosen: seed)
   count = rng.below(1 << rng.below(54))
   power = (1.0).ldexp(rng.below(2098) - 1074).copysign(increment)
   expect try_on(width, start, power, increment, count, 0, 1 << 56)

@@ -4,7 +4,7 @@
 import random { Rng }
 import ../widths { Width }
 
-// The start and the increment are floats of the width.
+// To run a loop, its start and its increment have to be floats of the width.
 pub data Loop { start: F64, increment: F64, width: Width }
 
 pub fn Loop.next(self, value: F64) -> F64 {
@@ -39,6 +39,12 @@ pub fn awkward_loops(seed: u64) -> List<Loop> {
   }
 
   loops
+}
+
+// Returns just one of those, for a test that's too slow to try them all.
+pub fn pick_awkward_loop(seed: u64, chosen: u64) -> Loop {
+  loops = awkward_loops(seed)
+  loops[Int(chosen % u64(loops.size))]
 }
 
 fn awkward_loop(edit rng: Rng, width: Width) -> Loop {
@@ -79,6 +85,14 @@ fn awkward_float(edit rng: Rng, width: Width, exponent: Int) -> F64 {
   }
 
   if rng.chance(0.5) { -magnitude } else { magnitude }
+}
+
+// Returns a game's clock, which counts up or down at up to 360 frames a second. Its numbers aren't
+// yet rounded to the width.
+pub fn game_clock(edit rng: Rng, width: Width) -> Loop {
+  start = [0.0, 1.0, 60.0, 7200.0][rng.below(4)] * rng.float()
+  increment = [1.0, -1.0][rng.below(2)] / F64(1 + rng.below(360))
+  Loop { start, increment, width }
 }
 
 // All three numbers are floats of the width.
