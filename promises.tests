@@ -9,6 +9,7 @@ import ./floattimer { RepeatingTimer, Timer, Width }
 const readme: Str = embed "README.md"
 const notes: Str = embed "NOTES.md"
 const plain_calls: Str = embed "floattimer.stet"
+const drift_calls: Str = embed "drift_crossing.stet"
 const repeating_calls: Str = embed "repeating.stet"
 
 const hour = 216_000
@@ -143,6 +144,7 @@ test "whatever gives a user a time says which builds it's for" {
   found = times_without_builds(readme, "\n#")
     + times_without_builds(notes, "\n")
     + times_without_builds(plain_calls, "\n\n")
+    + times_without_builds(drift_calls, "\n\n")
     + times_without_builds(repeating_calls, "\n\n")
   expect found == []
 }
