@@ -100,7 +100,7 @@ These assume nothing about rounding:
 - No index, overflow or division in the package's own code can panic. That doesn't cover the libraries that it calls, `half` and `big`.
 - `value_after` and `crossing` don't allocate. That's checked for this project's native build, and not for an importer's or for JavaScript.
 
-The claims are on the calls in floattimer.stet, and laws.stet has those that span several. proofs/ has the lemmas, which tie the floats to a timer in exact integers (model.stet), and that to the lines. To read a file without its proofs, run `stet doc charting.stet --code`. In a project that adds this package, `stet add` can take two minutes or so, and the first `stet prove` about half a minute more than it would, to check its guards.
+The claims are on the calls in plain_timer.stet and drift_crossing.stet, and laws.stet has those that span several. proofs/ has the lemmas, which tie the floats to a timer in exact integers (model.stet), and that to the lines. To read a file without its proofs, run `stet doc charting.stet --code`. In a project that adds this package, `stet add` can take two minutes or so, and the first `stet prove` about half a minute more than it would, to check its guards.
 
 ## What's only tested of a plain timer
 - **The assumption.** If any part of it were false, the proofs that rest on it would still pass, and say nothing. standard.tests checks each part of it against exact integers, on generated floats that lean toward ties, zero, subnormals and overflow. It covers:

@@ -4,7 +4,7 @@
 // round it down. But it goes one way along a stretch of equal steps, so a stretch that's within the
 // tolerance at both ends is within it throughout.
 
-part of floattimer
+part of plain_timer
 
 // Says why a drift's tolerance was refused.
 pub type ToleranceError = tolerance_not_finite | tolerance_is_negative

@@ -3,11 +3,12 @@
 
 part proofs/laps
 
-import ./floattimer { Frames, Freeze, Threshold, Timer }
 import ./games
+import ./plain_timer { Frames, Freeze, Timer }
 import ./proofs/crossings { meets }
 import ./repeating_games { RepeatingGame }
 import ./standard { floats_are_standard }
+import ./thresholds { Threshold }
 import ./widths { Width }
 
 // A lap of up to this many frames is quicker to add up than to leap across.

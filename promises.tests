@@ -8,7 +8,8 @@ import ./floattimer { RepeatingTimer, Timer, Width }
 
 const readme: Str = embed "README.md"
 const notes: Str = embed "NOTES.md"
-const plain_calls: Str = embed "floattimer.stet"
+const front_door: Str = embed "floattimer.stet"
+const plain_calls: Str = embed "plain_timer.stet"
 const drift_calls: Str = embed "drift_crossing.stet"
 const repeating_calls: Str = embed "repeating.stet"
 
@@ -143,6 +144,7 @@ fn times_without_builds(text: Str, separator: Str) -> List<Text> {
 test "whatever gives a user a time says which builds it's for" {
   found = times_without_builds(readme, "\n#")
     + times_without_builds(notes, "\n")
+    + times_without_builds(front_door, "\n\n")
     + times_without_builds(plain_calls, "\n\n")
     + times_without_builds(drift_calls, "\n\n")
     + times_without_builds(repeating_calls, "\n\n")

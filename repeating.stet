@@ -6,12 +6,12 @@
 
 part proofs/marks
 
-import ./sums
-import ./floattimer { Frames, Freeze }
 import ./laps { Lap, Restart, Rule }
+import ./plain_timer { Frames, Freeze }
 import ./proofs/floats
 import ./repeating_games { RepeatingGame }
 import ./standard { conversions_are_standard, floats_are_standard }
+import ./sums
 import ./widths { Width }
 
 // No question follows more laps than this.

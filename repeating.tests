@@ -223,7 +223,7 @@ test "until it fires, a repeating timer drifts as a plain one does" (seed: u64, 
   timer = repeating_timer_for(game)
   frame = rng.below(if timer.firing(1) is :at(first) { first } else { largest })
   expect timer.drift_after(frame).bits()
-    == floattimer.Timer.new(game.start, game.increment, width).drift_after(frame).bits()
+    == plain_timer.Timer.new(game.start, game.increment, width).drift_after(frame).bits()
 }
 
 test "the numbers are rounded before they're refused" {

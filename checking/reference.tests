@@ -2,11 +2,11 @@
 // reach. It goes from one stretch to the next by real additions, keeps them all, and answers by
 // binary search.
 
-import ../sums
 import ../floattimer { Crossing, DriftCrossing, Frames, Freeze, Threshold, Width }
+import ../sums
+import ../widths
 import ./loops { awkward_loops }
 import ./stretches { Stretch }
-import ../widths
 
 // Each stretch is paired with its first frame. They cover every frame before the freeze, in order.
 pub data ReferenceTimer {
