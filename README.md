@@ -95,7 +95,7 @@ These hold for every start, increment, width, frame, threshold and tolerance, in
 
 These assume nothing about rounding:
 - `Timer.new`, `crossing` and `drift_crossing` refuse just the inputs that the table above names, where "rounded" is what `width.round` gives.
-- `Timer.new` and each question end. `Timer.new` takes at most 106 leaps from one power of two to the next, and 6 real additions. A value or a drift takes at most 64 real additions, and a threshold's crossing 128.
+- `Timer.new` and each question end. `Timer.new` takes at most 106 leaps from one power of two to the next, and 5 real additions. A value or a drift takes at most 64 real additions, and a threshold's crossing 128.
 - Given the size of a step, a leap takes every step that stays between its powers of two, and no more.
 - No index, overflow or division in the package's own code can panic. That doesn't cover the libraries that it calls, `half` and `big`.
 - `value_after` and `crossing` don't allocate. That's checked for this project's native build, and not for an importer's or for JavaScript.

@@ -6,6 +6,9 @@ part of course
 // zero.
 const last_inward_distance = 2
 
+// The floats below level 1 go from -2 units to 2, and each addition there gains at least one.
+const additions_to_leave_zero = 4
+
 // A timer passes at most 53 powers of two on each side of zero. Only claims and tests use this.
 const most_leaps = 2 * 53
 
@@ -120,8 +123,8 @@ pub fn chart(second: F64, increment: F64, width: Width, game: ProofOnly<Game>) -
   }
 }
 
-// A start near zero may have finer bits than the increment, so it leaves by real additions. Each
-// gains at least a unit. Returns the first frame that's on level 1 or above, and its value.
+// A start near zero may have finer bits than the increment, so it leaves by real additions. Returns
+// the first frame after the start that's on level 1 or above, and its value.
 inline fn leave_zero(
   second: F64,
   increment: F64,
@@ -136,28 +139,28 @@ inline fn leave_zero(
     and ends.is_top(game, model, top)
 
   proved require applies or not floats_are_standard()
-  claim 1 <= result.0 <= 5 and not -2.0 <= result.1 / unit < 2.0
+  claim 1 <= result.0 <= 1 + additions_to_leave_zero and not -2.0 <= result.1 / unit < 2.0
+  claim widths.add.calls.size <= additions_to_leave_zero
   claim if applies { is_leaving_zero(game, model, result.0, result.1) }
 
-  var value = second
-  for frame in 1..6 {
+  var frame = 1, value = second
+  while -2.0 <= value / unit < 2.0 {
+    invariant 1 <= frame <= 1 + additions_to_leave_zero and widths.add.calls.size < frame
     invariant if applies { is_leaving_zero(game, model, frame, value) }
+    decreases additions_to_leave_zero - frame + 1
 
     proof if applies {
       frame_is_located(game, model, unit, top, frame)
       games.frame_adds(game, frame)
+      ends.gains_units(model, 1, additions_to_leave_zero)
+      models.level_ends(model, 0)
     }
 
-    if not -2.0 <= value / unit < 2.0 { return (frame, value) }
-    value = widths.add(width, value, increment)
+    if frame > additions_to_leave_zero { standard.violated("four additions cross level 0") }
+    (frame, value) = (frame + 1, widths.add(width, value, increment))
   }
 
-  proof if applies {
-    ends.gains_units(model, 1, 4)
-    models.level_ends(model, 0)
-  }
-
-  standard.violated("four additions cross level 0")
+  (frame, value)
 }
 
 // Splits a number into its significand, from the top bit down, and a power of two with its sign.
@@ -309,6 +312,10 @@ inline fn cross_zero(
 
 // Finds the outward lines, with one intercept for each level from the entry's up. Returns how many
 // frames after the origin the timer leaves the last.
+//
+// The first loop would be right on every level, and the second is only for speed. It leaves out the
+// tests for a tie, which can't happen past the tie's level. With the first loop alone, making a
+// 64-bit timer takes about a tenth longer (bench/main.stet).
 inline fn go_outward(
   levels: Levels,
   entry: Entry,

@@ -81,7 +81,7 @@ pub fn Timer.new(start: F64, increment: F64, width: Width) -> Timer fails InputE
 
   claim terminates
   claim course.chart.calls.size <= 1
-  claim widths.add.calls.size <= 6
+  claim widths.add.calls.size <= 5
 
   stored_start = width.round(start)
   stored_increment = width.round(increment)
