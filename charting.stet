@@ -1,4 +1,7 @@
 // Follows a timer across its levels, to find their lines.
+//
+// A timer that's heading for zero goes inward and crosses it, and any other starts partway out.
+// After either start, it goes outward until it freezes.
 
 part of course
 
@@ -15,10 +18,21 @@ const most_leaps = 2 * 53
 // A course, the frame on which the timer freezes, and its final value.
 pub data Chart { course: Course, frame: Int, value: F64 }
 
+// An increment's levels, and where they are among the width's floats. `unit` is the power of two at
+// the bottom of level 0, and `top` is the last level on which a timer moves.
+type Scale { levels: Levels, unit: F64, tie: Int, top: Int }
+  claim @levels.moves_up_to(@top)
+  claim -64 <= @tie <= 53 and (@tie < 0 or @levels.stride(@tie) % 2 == 0)
+
+// A line's first point on an outward level, which is `distance` frames after the origin.
+type Entry { level: Level, distance: Int, offset: Places }
+
+// A timer's origin, and where its outward lines begin.
+type Opening { origin: Int, entry: Entry }
+
 // Charts a timer from `second`, its value on frame 1. Both numbers have to be floats of the width.
 pub fn chart(second: F64, increment: F64, width: Width, game: ProofOnly<Game>) -> Chart {
   spec applies = is_charting(game, second, increment, width)
-  spec model = model_of(game)
 
   proved require applies or not floats_are_standard()
   claim 1 <= result.frame <= 1 << 58 and result.course.width == width
@@ -31,52 +45,143 @@ pub fn chart(second: F64, increment: F64, width: Width, game: ProofOnly<Game>) -
     return Chart { course: Course.empty(width), frame: 1, value: second }
   }
 
+  scale = Scale.new(increment, width, game)
+  (frame, value) = leave_zero(second, increment, scale.unit, width, game, proof_only(scale.top))
+  (side, level, offset) =
+    locate(value / scale.unit, is_inclusive: false, scale.levels.fraction_bits)
+  proof if level <= scale.top { stride_fits(scale.levels, level) }
+  proof if applies {
+    start_is_right(game, model_of(game), scale.unit, scale.top, frame)
+  }
+
+  if level > scale.top { return Chart { course: Course.empty(width), frame, value } }
+
+  // There's a line for each level that the timer passes, on either side of zero.
+  first_outward = if side < 0 { level } else { 1 - level }
+  var intercepts = List.filled(first_outward + scale.top, 0)
+  opening = if side < 0 {
+    start_inward(scale, frame, level, offset, edit intercepts, game)
+  } else {
+    start_outward(scale, frame, level, offset, value / increment, game)
+  }
+
+  finish(scale, opening, intercepts, first_outward, width, game)
+}
+
+inline fn Scale.new(increment: F64, width: Width, game: ProofOnly<Game>) -> Scale {
+  spec applies = game.is_sound() and identical(increment, game.increment) and width == game.width
+
+  proved require increment != 0.0
+  claim if applies { result.is_for(game) }
+
   fraction_bits = widths.fraction_bits(width)
   (significand, unit) = split(increment)
-  levels = Levels.new(significand, fraction_bits)
+  tie = tie_level(significand, fraction_bits)
 
-  // The increment is a whole number of places below the tie's level, and ends in a half on it. The
-  // top level is the last that's finite, and whose places are less than twice the increment.
-  tie = significand.trailing_zeros() + fraction_bits - 62
+  // The top level is the last that's finite, and whose places are less than twice the increment.
   top = min(fraction_bits + Int(tie <= fraction_bits), widths.max_exponent(width) - exponent(unit))
 
   proof tie_has_even_stride(significand, fraction_bits)
   proof if applies { top_is_right(game, tie, top) }
+  Scale { levels: Levels.new(significand, fraction_bits), unit, tie, top }
+}
 
-  (frame, value) = leave_zero(second, increment, unit, width, game, proof_only(top))
-  (side, level, offset) = locate(value / unit, is_inclusive: false, fraction_bits)
-  proof if level <= top { stride_fits(levels, level) }
-  proof if applies { start_is_right(game, model, unit, top, frame) }
-  if level > top { return Chart { course: Course.empty(width), frame, value } }
+// Starts a timer that's heading for zero, and is at this level and offset on this frame. It's
+// followed down to level 1, which fills in its inward lines, and then across zero.
+inline fn start_inward(
+  scale: Scale,
+  frame: Int,
+  level: Int,
+  offset: Places,
+  edit intercepts: [Int],
+  game: ProofOnly<Game>,
+) -> Opening {
+  spec model = model_of(game)
+  spec applies = scale.is_for(game)
+    and frame == 1
+    and inward.enters(model, level, 1, offset + 1)
+    and model.at(1) >= -model.floor(level + 1)
 
-  first_outward = if side < 0 { level } else { 1 - level }
-  var intercepts = List.filled(first_outward + top, 0)
-  (origin, entry) = if side < 0 {
-    // The outward lines aren't known yet, so their room serves as scratch space.
-    (frames, last) = go_inward(
-      levels,
-      offset,
-      edit intercepts[..level],
-      edit intercepts[level..],
-      proof_only(model),
-    )
-    (
-      frame + frames + last_inward_distance,
-      cross_zero(levels, last, proof_only(model), proof_only(1 + frames)),
-    )
-  } else {
-    stride = levels.stride(level)
-    proof leap_fits(levels, level, offset / stride)
+  proved require 1 <= frame <= 5 and 1 <= level <= scale.top and offset < scale.levels.size()
+  proved require intercepts.size == level + scale.top
+  claim result.fits(scale, intercepts, first_outward: level)
+  claim if applies { result.is_right(model, intercepts, first_outward: level) }
+  claim Levels.leap.calls.size <= 53
 
-    // This is an estimate. Any origin gives the same lines, and a good one finds them sooner.
-    distance = (value / increment).to_int_clamped(offset / stride, 2 << level)
-    proof if applies { estimate_is_timed(game, model, unit, top, frame) }
-    (
-      frame - distance,
-      Entry { level, distance: distance - offset / stride, offset: offset % stride },
-    )
+  // The outward lines aren't known yet, so their room serves as scratch space.
+  (frames, last) = go_inward(
+    scale.levels,
+    offset,
+    edit intercepts[..level],
+    edit intercepts[level..],
+    proof_only(model),
+  )
+
+  entry = cross_zero(scale.levels, last, proof_only(model), proof_only(1 + frames))
+  Opening { origin: frame + frames + last_inward_distance, entry }
+}
+
+// Starts a timer that's going away from zero, and is at this level and offset on this frame. Its
+// value there is about this many increments.
+inline fn start_outward(
+  scale: Scale,
+  frame: Int,
+  level: Int,
+  offset: Places,
+  increments: F64,
+  game: ProofOnly<Game>,
+) -> Opening {
+  spec model = model_of(game)
+  spec own_stride = scale.levels.stride(level)
+  spec applies = scale.is_for(game)
+    and outward.enters(model, level, frame - offset / own_stride, offset % own_stride)
+    and model.at(5) >= model.floor(level)
+    and is_leaving_zero(game, model, frame, game.at(frame))
+    and locate(game.at(frame) / scale.unit, false, model.fraction_bits) == (0, level, offset)
+    and identical(increments, game.at(frame) / game.increment)
+
+  proved require 1 <= frame <= 5 and 1 <= level <= scale.top and offset < scale.levels.size()
+  claim result.fits(scale, [], first_outward: 1 - level)
+  claim if applies { result.is_right(model, [], first_outward: 1 - level) }
+
+  proof stride_fits(scale.levels, level)
+  stride = scale.levels.stride(level)
+  steps = offset / stride
+  proof leap_fits(scale.levels, level, steps)
+
+  // This is an estimate. Any origin gives the same lines, and a good one finds them sooner.
+  distance = increments.to_int_clamped(steps, 2 << level)
+  proof if applies { estimate_is_timed(game, model, scale.unit, scale.top, frame) }
+
+  Opening {
+    origin: frame - distance,
+    entry: Entry { level, distance: distance - steps, offset: offset % stride },
   }
+}
 
+// Fills in the outward lines, after any inward ones. The timer freezes as it leaves the last.
+inline fn finish(
+  scale: Scale,
+  opening: Opening,
+  take intercepts: List<Int>,
+  first_outward: Int,
+  width: Width,
+  game: ProofOnly<Game>,
+) -> Chart {
+  spec model = model_of(game)
+  spec applies = scale.is_for(game)
+    and opening.is_right(model, old intercepts, first_outward)
+    and width == game.width
+
+  proved require intercepts.size == first_outward + scale.top
+  proved require opening.fits(scale, intercepts, first_outward)
+  claim 1 <= result.frame <= 1 << 58 and result.course.width == width
+  claim if applies { game.freezes(result.frame, result.value) }
+  claim if applies { result.course.describes(game, result.frame) }
+  claim Levels.leap.calls.size <= 53
+
+  Scale { levels, unit, tie, top } = scale
+  Opening { origin, entry } = opening
   distance = go_outward(
     levels,
     entry,
@@ -86,7 +191,7 @@ pub fn chart(second: F64, increment: F64, width: Width, game: ProofOnly<Game>) -
     proof_only(origin),
   )
 
-  // The outward lines have now overwritten the scratch space, so every intercept is a line's.
+  // The outward lines have now overwritten any scratch space, so every intercept is a line's.
   prove if applies {
     every index, intercept in intercepts {
       is_line(model, origin, index - first_outward, intercept)
@@ -98,13 +203,8 @@ pub fn chart(second: F64, increment: F64, width: Width, game: ProofOnly<Game>) -
     ends.freezes_at_top(game, model, top, origin + distance, width.round(unit * F64(2 << top)))
   }
 
-  proof if side >= 0 {
-    scaling_keeps_order(
-      distance - entry.distance,
-      offset / levels.stride(level),
-      levels.stride(level),
-    )
-  }
+  proof stride_fits(levels, entry.level)
+  proof scaling_keeps_order(origin + distance, 1, levels.stride(entry.level))
 
   Chart {
     course: Course {
@@ -112,7 +212,7 @@ pub fn chart(second: F64, increment: F64, width: Width, game: ProofOnly<Game>) -
       origin,
       unit,
       digits: levels.digits,
-      fraction_bits,
+      fraction_bits: levels.fraction_bits,
       first_outward: i8(first_outward),
       width,
     },
@@ -269,9 +369,6 @@ inline fn go_inward(
 
   (frame, gap + 1)
 }
-
-// A line's first point on an outward level, which is `distance` frames after the origin.
-type Entry { level: Level, distance: Int, offset: Places }
 
 // Goes from the last inward offset on level 1 to the first outward one. Every sum on the way is a
 // whole number of level 0's places. The first may be rounded by one, but never so as to change the

@@ -19,7 +19,7 @@ import ./f64_layout { f64_exponent_bias, f64_fraction_bits, f64_fraction_mask }
 import ./games { Game }
 import ./levels {
   Digits, Level, Levels, Places, leap_fits, likely_level_fits, stride_fits, tie_has_even_stride,
-  travel_fits,
+  tie_level, travel_fits,
 }
 import ./proofs/ends
 import ./proofs/floats

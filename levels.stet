@@ -30,6 +30,10 @@ pub type Places = Int where 0 <= it <= 1 << 53
 // The increment's significand from the top bit down, as `Levels.new` adjusts it.
 pub type Digits = u64 where it >= (1 << 63) - 1
 
+// A significand's leading 1 is bit 63, so its fraction starts here. Counting down by a width's
+// fraction bits leads to the first bit that level 0 has no room for, which is worth half a place.
+const first_fraction_bit = 62
+
 pub data Levels { digits: Digits, fraction_bits: FractionBits }
 
 // Strides round halves up, and the increment ends in a half on just one level. If it should round
@@ -49,7 +53,13 @@ pub inline fn Levels.stride(self, level: Level) -> Places { (@half_places(level)
 pub inline fn Levels.whole_places(self, level: Level) -> Places { @half_places(level) >> 1 }
 
 inline fn Levels.half_places(self, level: Level) -> Int {
-  Int(@digits >> (62 - @fraction_bits)) >> level
+  Int(@digits >> (first_fraction_bit - @fraction_bits)) >> level
+}
+
+// The level on which the increment ends in half a place, so that its sums are ties. On the levels
+// below, it's a whole number of places.
+pub inline fn tie_level(significand: u64, fraction_bits: FractionBits) -> Int {
+  significand.trailing_zeros() + fraction_bits - first_fraction_bit
 }
 
 // The level of the increment times this many frames, or -1 for none.

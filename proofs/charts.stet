@@ -47,6 +47,45 @@ spec fn is_near_zero(model: Model, frame: Int) -> Bool {
   -model.floor(1) <= model.at(frame) < model.floor(1)
 }
 
+// Whether a scale is that of a game's increment.
+spec fn Scale.is_for(self, game: Game) -> Bool {
+  model = model_of(game)
+  game.is_sound()
+    and game.increment != 0.0
+    and identical(@unit, split(game.increment).1)
+    and has_unit(game, model, @unit)
+    and ends.is_top(game, model, @top)
+    and model.levels() == @levels
+    and model.tie() == @tie
+    and model.floor(1) <= range_of(game.width)
+}
+
+// An opening's numbers stay within these bounds whatever the floats did, so no guard depends on
+// them.
+spec fn Opening.fits(self, scale: Scale, intercepts: [Int], first_outward: Int) -> Bool {
+  stride = scale.levels.stride(@entry.level)
+  first_outward <= intercepts.size
+    and @entry.level == max(1, 1 - first_outward)
+    and max(@entry.level, first_outward) <= scale.top
+    and 0 <= @entry.distance <= 2 << @entry.level
+    and @entry.offset <= stride
+    and @entry.offset + (1 - @origin - @entry.distance) * stride < scale.levels.size()
+    and @origin.abs() <= 1 << 56
+    and (first_outward <= 0 or @origin > last_inward_distance)
+    and (every index in 0..first_outward { intercepts[index].abs() <= 1 << 59 })
+}
+
+// Whether an opening is the model's own, and so are the inward lines before it.
+spec fn Opening.is_right(self, model: Model, intercepts: [Int], first_outward: Int) -> Bool {
+  starts_right(model, @origin, first_outward)
+    and timing.is_timed(model, @origin)
+    and outward.enters(model, @entry.level, @origin + @entry.distance, @entry.offset)
+    and first_outward <= intercepts.size
+    and (every index in 0..first_outward {
+      inward.is_line(model, first_outward - index, @origin, intercepts[index])
+    })
+}
+
 proof fn top_is_right(game: Game, tie: Int, top: Int) {
   spec model = model_of(game)
   spec bits = Int(widths.fraction_bits(game.width))
