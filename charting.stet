@@ -144,10 +144,8 @@ inline fn start_outward(
   claim result.fits(scale, [], first_outward: 1 - level)
   claim if applies { result.is_right(model, [], first_outward: 1 - level) }
 
-  proof stride_fits(scale.levels, level)
   stride = scale.levels.stride(level)
   steps = offset / stride
-  proof leap_fits(scale.levels, level, steps)
 
   // This is an estimate. Any origin gives the same lines, and a good one finds them sooner.
   distance = increments.to_int_clamped(steps, 2 << level)
@@ -202,9 +200,6 @@ inline fn finish(
     final_value_is_right(game, unit, top)
     ends.freezes_at_top(game, model, top, origin + distance, width.round(unit * F64(2 << top)))
   }
-
-  proof stride_fits(levels, entry.level)
-  proof scaling_keeps_order(origin + distance, 1, levels.stride(entry.level))
 
   Chart {
     course: Course {
