@@ -1,5 +1,5 @@
-import ./checking/loops { Loop, awkward_loops }
-import ./checking/reference { ReferenceTimer }
+import ./tests/loops { Loop, awkward_loops }
+import ./tests/reference { ReferenceTimer }
 
 // Only frames near zero, or at the edge of a level, are left to real additions. That's far fewer in
 // a row than the `most_additions` that a question is proved to keep within.

@@ -1,9 +1,9 @@
 import random
-import ./checking/helpers { timer_for }
-import ./checking/loops { Loop, awkward_loops, game_clock, pick_awkward_loop }
-import ./checking/numbers { infinity, sixtieth, smallest }
-import ./checking/reference { ReferenceTimer }
 import ./floattimer { Frames, Timer, ToleranceError, Width }
+import ./tests/helpers { timer_for }
+import ./tests/loops { Loop, awkward_loops, game_clock, pick_awkward_loop }
+import ./tests/numbers { infinity, sixtieth, smallest }
+import ./tests/reference { ReferenceTimer }
 
 test "a clock that counts exactly has no drift until it freezes" {
   timer = Timer.new(0.0, 1.0 / 64.0, :f32)

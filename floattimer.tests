@@ -1,6 +1,6 @@
 // The owner's own cases, asked by the names that users import.
 
-import ./checking/numbers { month, sixtieth }
+import ./tests/numbers { month, sixtieth }
 
 test "a 32-bit countdown passes zero, drifts and freezes" {
   timer = Timer.new(90.0, -1.0 / 144.0, :f32)

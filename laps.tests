@@ -1,6 +1,6 @@
 import random
-import ./checking/helpers { restart_of }
-import ./checking/loops { awkward_repeating_loop }
+import ./tests/helpers { restart_of }
+import ./tests/loops { awkward_repeating_loop }
 
 test "a lap matches the loop until it fires or freezes" (seed: u64, width: Width, carries: Bool) {
   var rng = random.new(seed)

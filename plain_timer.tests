@@ -1,8 +1,8 @@
 import random
-import ./checking/helpers { timer_for }
-import ./checking/loops { Loop, awkward_loops, game_clock, pick_awkward_loop }
-import ./checking/numbers { infinity, month, sixtieth, smallest }
-import ./checking/reference { ReferenceTimer }
+import ./tests/helpers { timer_for }
+import ./tests/loops { Loop, awkward_loops, game_clock, pick_awkward_loop }
+import ./tests/numbers { infinity, month, sixtieth, smallest }
+import ./tests/reference { ReferenceTimer }
 
 fn expect_to_match(game: Loop, frames: Int) {
   timer = timer_for(game)

@@ -1,10 +1,10 @@
 // Checks what the package tells its users, where a wrong or missing word would mislead them.
 
 import random
-import ./checking/helpers { repeating_timer_for, timer_for }
-import ./checking/loops { Loop, RepeatingLoop, awkward_loops, awkward_repeating_loop }
-import ./checking/numbers { sixtieth }
 import ./floattimer { RepeatingTimer, Timer, Width }
+import ./tests/helpers { repeating_timer_for, timer_for }
+import ./tests/loops { Loop, RepeatingLoop, awkward_loops, awkward_repeating_loop }
+import ./tests/numbers { sixtieth }
 
 const readme: Str = embed "README.md"
 const notes: Str = embed "NOTES.md"

@@ -1,7 +1,7 @@
 import random { Rng }
-import ./checking/helpers { repeating_timer_for }
-import ./checking/loops { RepeatingLoop, State, awkward_repeating_loop }
-import ./checking/numbers { infinity, month, sixtieth }
+import ./tests/helpers { repeating_timer_for }
+import ./tests/loops { RepeatingLoop, State, awkward_repeating_loop }
+import ./tests/numbers { infinity, month, sixtieth }
 
 const largest = Int.max_value()
 

@@ -3,7 +3,7 @@
 
 import big { Integer }
 import random
-import ./checking/loops { Loop, pick_awkward_loop }
+import ./tests/loops { Loop, pick_awkward_loop }
 
 fn try_on(width: Width, a: F64, b: F64, c: F64, count: Int, low: Size, high: Size) -> Bool {
   tested claim stores_right(width, c)

@@ -1,5 +1,5 @@
 import random
-import ./checking/numbers { smallest }
+import ./tests/numbers { smallest }
 
 test "huge terms cancel and leave any float as it was" (value: F64) {
   if not value.is_finite() { return }

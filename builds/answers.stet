@@ -2,7 +2,7 @@
 // between builds.
 import floattimer { RepeatingTimer, Restart, Timer, Width }
 import random { Rng }
-import ../checking/numbers { month, sixtieth }
+import ../tests/numbers { month, sixtieth }
 
 fn check_carry(increment: F64, period: F64, value: F64, firings: Int, drift: F64) {
   timer = RepeatingTimer.new(0.0, increment, period, :f32, :carry)

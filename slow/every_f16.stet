@@ -1,7 +1,7 @@
 // Checks the stretch from every finite 16-bit float, with every finite increment. A timer is a
 // chain of stretches with one real addition between each and the next, so this covers every leap
 // that a 16-bit timer can make.
-import ../checking/stretches { Stretch }
+import ../tests/stretches { Stretch }
 import ../widths
 
 const float_count = 1 << 16

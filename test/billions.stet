@@ -1,6 +1,6 @@
 // Runs real loops at full size, and compares the package with them.
 import floattimer { Timer }
-import ../checking/numbers { month, sixtieth }
+import ../tests/numbers { month, sixtieth }
 
 // Every `interval` frames, compares the loop's value, and the frame on which it first held it.
 fn compare(timer: Timer, start: F64, frames: Int, interval: Int, next: fn(F64) -> F64) {

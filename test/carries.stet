@@ -1,7 +1,7 @@
 // Runs real 32-bit repeating loops until well after their laps have come round, and compares the
 // package with them.
 import floattimer { RepeatingTimer }
-import ../checking/numbers { month, sixtieth }
+import ../tests/numbers { month, sixtieth }
 
 // A question can take a tenth of a millisecond, so they're only asked this many frames apart.
 const interval = 100_003
